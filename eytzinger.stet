@@ -32,3 +32,17 @@ pub inline fn Shape.slot_of(self, position: Size) -> Int {
   // to it from the root.
   (@floor_start() + number) >> (number.trailing_zeros() + 1)
 }
+
+// Takes the last step of a search that has come down to `slot`, in the last level, and returns how
+// many keys the search has passed. `passes` says whether it passes the key in a slot.
+pub inline fn Shape.count_passed(self, slot: Int, passes: fn(Int) -> Bool) -> Size {
+  if @size == 0 { return 0 }
+
+  // A slot that doesn't exist is to the right of the last leaf, so the search has passed that leaf.
+  // Asking about it instead saves a branch that couldn't be predicted.
+  leaf = min(slot, @size)
+
+  // With i slots of the last level to its left, the search has passed i keys of the levels above,
+  // and as many of those i leaves as exist. Then there's the leaf itself.
+  slot + leaf - @floor_start() + Int(passes(leaf))
+}

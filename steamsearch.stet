@@ -3,10 +3,19 @@
 
 pub module
 
-import ./eytzinger { Shape }
+import ./eytzinger { Shape, root }
 
 // A table's keys, arranged for searching. It takes 8 bytes for each key.
 pub type Table { slots: List<F64> } where slots.size >= 1  // Slot 0 is unused.
+  tested claim is_search_tree(@slots)
+
+// Where a pressure falls. Positions count from 0 in the original sorted table.
+pub type Location =
+  | at(Size)       // It equals the key at this position.
+  | between(Size)  // It's strictly between the key at this position and the next.
+  | below          // It's out of range: under the first key, or the table is empty.
+  | above          // It's out of range: over the last key.
+  | not_a_number
 
 // Why a table was refused, with the position of the first key at fault.
 pub type BadKey = not_a_number(Size) | not_increasing(Size)
@@ -58,4 +67,52 @@ pub fn Table.key(self, position: Size) -> F64 {
   @slots[@shape().slot_of(position)]
 }
 
-fn Table.shape(self) -> Shape { Shape(@size()) }
+// Locates one pressure.
+pub fn Table.locate(self, pressure: F64) -> Location {
+  claim never allocates
+  claim terminates
+  tested claim @is_located(pressure, result)
+
+  var slot = root
+  for _ in 1..@shape().levels() { slot = @descend(slot, pressure) }
+  @finish(slot, pressure)
+}
+
+// Goes to the right child if the slot's key is at most the pressure, and otherwise to the left. An
+// `if` here would be mispredicted half the time.
+inline fn Table.descend(self, slot: Int, pressure: F64) -> Int {
+  2 * slot + Int(@slots[slot] <= pressure)
+}
+
+// Ends a search that has come down to a slot of the last level, which may not exist.
+inline fn Table.finish(self, slot: Int, pressure: F64) -> Location {
+  count = @shape().count_passed(slot, leaf => @slots[leaf] <= pressure)
+  if count == 0 {
+    return if pressure.is_nan() { :not_a_number } else { :below }
+  }
+
+  // The search went through this key, so it's still in the cache.
+  position = count - 1
+  if @key(position) == pressure { return :at(position) }
+  if count == @size() { :above } else { :between(position) }
+}
+
+inline fn Table.shape(self) -> Shape { Shape(@size()) }
+
+// Whether the keys are strictly increasing when they're read in the tree's order.
+spec fn is_search_tree(slots: [F64]) -> Bool {
+  shape = Shape(slots.size - 1)
+  is_strictly_increasing(range_list(0, shape.size).map(position => slots[shape.slot_of(position)]))
+}
+
+// What each answer means. The keys increase, so just one answer fits a pressure.
+spec fn Table.is_located(self, pressure: F64, location: Location) -> Bool {
+  size = @size()
+  match location {
+    :at(position) => position < size and @key(position) == pressure
+    :between(low) => low + 1 < size and @key(low) < pressure < @key(low + 1)
+    :below => if size == 0 { not pressure.is_nan() } else { pressure < @key(0) }
+    :above => size > 0 and pressure > @key(size - 1)
+    :not_a_number => pressure.is_nan()
+  }
+}

@@ -26,3 +26,76 @@ test "a refusal names the first key at fault" {
 
 expect "{BadKey.not_a_number(0)}" == "key 0 isn't a number"
 expect "{BadKey.not_increasing(2)}" == "key 2 isn't greater than the one before it"
+
+// The model: an ordinary binary search of the sorted keys, which shares nothing with the package.
+fn binary_search(keys: [F64], pressure: F64) -> Location {
+  if pressure.is_nan() { return :not_a_number }
+
+  var low = 0, high = keys.size
+  while low < high {
+    middle = (low + high) / 2
+    if keys[middle] == pressure { return :at(middle) }
+    if keys[middle] < pressure { low = middle + 1 } else { high = middle }
+  }
+
+  if low == 0 { :below } else if low == keys.size { :above } else { :between(low - 1) }
+}
+
+fn uneven_keys(size: Size) -> List<F64> { List.filled_by(size, i => F64(i * i + 1)) }
+
+// Each key, the floats on either side of it, and the odd values.
+fn probes(keys: [F64]) -> List<F64> {
+  var pressures: List<F64> = [nan, -infinity, infinity, 0.0, -0.0]
+  for key in keys {
+    pressures.extend([key.nextafter(-infinity), key, key.nextafter(infinity)])
+  }
+
+  pressures
+}
+
+fn increasing(numbers: [F64]) -> List<F64> {
+  var keys = numbers.filter(number => not number.is_nan()).sorted_by(number => number)
+  keys.dedup()
+  keys
+}
+
+test "each kind of answer" {
+  steam = Table([0.6, 12.3, 101.3, 1554.9])
+  expect steam.locate(0.5) == :below
+  expect steam.locate(0.6) == :at(0)
+  expect steam.locate(1.0) == :between(0)
+  expect steam.locate(101.3) == :at(2)
+  expect steam.locate(500.0) == :between(2)
+  expect steam.locate(1554.9) == :at(3)
+  expect steam.locate(1555.0) == :above
+  expect steam.locate(nan) == :not_a_number
+}
+
+test "every number is out of an empty table's range" {
+  expect Table([]).locate(each(-infinity, 0.0, 1.0, infinity)) == :below
+  expect Table([]).locate(nan) == :not_a_number
+}
+
+test "zeros and infinities are compared as floats" {
+  steam = Table([-infinity, 0.0, infinity])
+  expect steam.locate(-infinity) == :at(0)
+  expect steam.locate(-0.0) == :at(1)
+  expect steam.locate(F64.max_value()) == :between(1)
+  expect steam.locate(infinity) == :at(2)
+}
+
+test "one lookup agrees with binary search, at and beside every key of every small table" {
+  keys = uneven_keys(each(0..=70))
+  steam = Table(keys)
+  for pressure in probes(keys) {
+    expect steam.locate(pressure) == binary_search(keys, pressure)
+  }
+}
+
+test "one lookup agrees with binary search on any floats" (numbers: List<F64>, others: List<F64>) {
+  keys = increasing(numbers)
+  steam = Table(keys)
+  for pressure in probes(keys) + others {
+    expect steam.locate(pressure) == binary_search(keys, pressure)
+  }
+}
