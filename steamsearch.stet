@@ -5,6 +5,12 @@ pub module
 
 import ./eytzinger { Shape, root }
 
+// How many searches go down the tree together. On ten million keys, 32 and 128 were both slower.
+const batch_width = 64
+
+// The top levels take 64 KB and stay in the cache, so prefetching from them only costs time.
+const cached_levels = 13
+
 // A table's keys, arranged for searching. It takes 8 bytes for each key.
 pub type Table { slots: List<F64> } where slots.size >= 1  // Slot 0 is unused.
   tested claim is_search_tree(@slots)
@@ -67,7 +73,7 @@ pub fn Table.key(self, position: Size) -> F64 {
   @slots[@shape().slot_of(position)]
 }
 
-// Locates one pressure.
+// Locates one pressure. For many, `locate_all` and `locate_into` are several times faster.
 pub fn Table.locate(self, pressure: F64) -> Location {
   claim never allocates
   claim terminates
@@ -76,6 +82,56 @@ pub fn Table.locate(self, pressure: F64) -> Location {
   var slot = root
   for _ in 1..@shape().levels() { slot = @descend(slot, pressure) }
   @finish(slot, pressure)
+}
+
+// Locates any number of pressures, in the order given. It only allocates the list that it returns.
+pub fn Table.locate_all(self, pressures: [F64]) -> List<Location> {
+  claim terminates
+  claim result.size == pressures.size
+  tested claim every i, pressure in pressures { @is_located(pressure, result[i]) }
+
+  var locations = List.filled(pressures.size, Location.below)
+  @locate_into(pressures, edit locations)
+  locations
+}
+
+// Sets `locations[i]` to where `pressures[i]` falls, so that a caller can reuse one buffer.
+pub fn Table.locate_into(self, pressures: [F64], edit locations: [Location]) {
+  require locations.size == pressures.size
+  claim never allocates
+  claim terminates
+  tested claim every i, pressure in pressures { @is_located(pressure, locations[i]) }
+
+  // Full batches have a call of their own, where the width is a constant and the loops unroll.
+  var start = 0
+  while pressures.size - start >= batch_width {
+    end = start + batch_width
+    @locate_batch(pressures[start..end], edit locations[start..end], batch_width)
+    start = end
+  }
+
+  @locate_batch(pressures[start..], edit locations[start..], pressures.size - start)
+}
+
+// Takes all of a batch's searches down one level before any goes on to the next. No search depends
+// on another, so their waits for memory overlap.
+inline fn Table.locate_batch(self, pressures: [F64], edit locations: [Location], width: Size) {
+  require width <= batch_width, pressures.size == width, locations.size == width
+
+  levels = @shape().levels()
+  var lanes = [root; batch_width]
+  for _ in 1..min(levels, cached_levels) {
+    for i in 0..width { lanes[i] = @descend(lanes[i], pressures[i]) }
+  }
+
+  for _ in cached_levels..levels {
+    for i in 0..width {
+      lanes[i] = @descend(lanes[i], pressures[i])
+      @slots.prefetch(lanes[i])
+    }
+  }
+
+  for i in 0..width { locations[i] = @finish(lanes[i], pressures[i]) }
 }
 
 // Goes to the right child if the slot's key is at most the pressure, and otherwise to the left. An

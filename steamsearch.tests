@@ -1,3 +1,5 @@
+import random
+
 const infinity = F64.infinity()
 const nan = F64.nan()
 
@@ -98,4 +100,49 @@ test "one lookup agrees with binary search on any floats" (numbers: List<F64>, o
   for pressure in probes(keys) + others {
     expect steam.locate(pressure) == binary_search(keys, pressure)
   }
+}
+
+fn expect_agreement(keys: [F64], pressures: [F64]) {
+  expect Table(keys).locate_all(pressures) == pressures.map(p => binary_search(keys, p))
+}
+
+fn shuffled(take pressures: List<F64>) -> List<F64> {
+  var rng = random.new(1)
+  rng.shuffle(edit pressures)
+  pressures
+}
+
+test "answers come in the order asked, and an odd pressure doesn't disturb the others" {
+  expect Table([1.0, 2.0, 4.0]).locate_all([3.0, 9.0, nan, 1.0, 3.0, 0.0])
+    == [:between(1), :above, :not_a_number, :at(0), :between(1), :below]
+}
+
+test "batches agree with binary search, at and beside every key of every small table" {
+  keys = uneven_keys(each(0..=130))
+  expect_agreement(keys, shuffled(probes(keys)))
+}
+
+test "batches agree with binary search for any number of pressures" {
+  keys = uneven_keys(75)
+  expect_agreement(keys, shuffled(probes(keys))[..each(0..=3 * batch_width + 1)])
+}
+
+test "batches agree with binary search on any floats" (numbers: List<F64>, others: List<F64>) {
+  keys = increasing(numbers)
+  expect_agreement(keys, others + probes(keys))
+}
+
+test "batches agree with binary search on both sides of the depth where prefetching starts" {
+  deep = 1 << cached_levels
+  keys = uneven_keys(each(deep - 1, deep, deep + 1, 3 * deep))
+  expect_agreement(keys, shuffled(probes(keys)))
+}
+
+test "a reused buffer keeps none of its old answers, and is only written where it's lent" {
+  steam = Table([1.0, 2.0, 4.0])
+  var locations = List.filled(batch_width + 3, Location.above)
+  steam.locate_into(List.filled(batch_width + 3, 2.0), edit locations)
+  steam.locate_into(List.filled(batch_width + 1, 3.0), edit locations[1..batch_width + 2])
+  expect locations
+    == [Location.at(1)] + List.filled(batch_width + 1, Location.between(1)) + [:at(1)]
 }
