@@ -80,7 +80,14 @@ pub fn Table.locate(self, pressure: F64) -> Location {
   tested claim @is_located(pressure, result)
 
   var slot = root
-  for _ in 1..@shape().levels() { slot = @descend(slot, pressure) }
+  for _ in 1..@shape().levels() {
+    // A lone search has no others to overlap with, so it fetches ahead. A slot's 16 descendants
+    // four levels down lie side by side, in about two cache lines.
+    @slots.prefetch(16 * slot)
+    @slots.prefetch(16 * slot + 8)
+    slot = @descend(slot, pressure)
+  }
+
   @finish(slot, pressure)
 }
 
