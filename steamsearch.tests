@@ -146,3 +146,9 @@ test "a reused buffer keeps none of its old answers, and is only written where i
   expect locations
     == [Location.at(1)] + List.filled(batch_width + 1, Location.between(1)) + [:at(1)]
 }
+
+test "a deep table answers no batch, part of a batch, a full one and a bit more" {
+  keys = uneven_keys(1 << cached_levels)
+  count = each(0, 1, batch_width, batch_width + 1)
+  expect_agreement(keys, List.filled_by(count, i => F64(i) * 1_000_000.0 + 3.0))
+}
