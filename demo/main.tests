@@ -1,0 +1,14 @@
+import system { FakeLog, FakeStdout }
+
+test "the demo reports each pressure, in the order asked" {
+  var stdout = FakeStdout.new()
+  code = with Console = edit stdout, Log = FakeLog.new() { main() }
+  expect code == 0
+  expect stdout.out.utf8_lossy().lines() == [
+    "750 kPa: boils at about 168 C, between entries 5 and 6",
+    "0.5 kPa: below the table",
+    "100 kPa: boils at 99.6 C",
+    "16500 kPa: boils at about 351 C, between entries 9 and 10",
+    "30000 kPa: above the table",
+  ]
+}
