@@ -1,3 +1,60 @@
 # steamsearch
 
-Finds the table entries on either side of each pressure, and stays quick on tables that are too large for the cache. SPEC.md describes it.
+A Stet package that finds the table entries on either side of each pressure, and stays quick on tables that are too large for the cache. It stores the keys in Eytzinger order, descends without branching on them, and takes 64 searches down a level at a time so that their waits for memory overlap.
+
+Add it to your program with `stet add PATH/TO/THIS/FOLDER local/steamsearch`, and then:
+
+```stet
+import local/steamsearch { Table }
+
+fn main() {
+  steam = Table([1.0, 10.0, 100.0, 1000.0])  // This fails unless the keys strictly increase.
+  for location in steam.locate_all([250.0, 10.0, 0.5]) {
+    Console.print(match location {
+      :between(i) => "between entries {i} and {i + 1}"
+      :at(i) => "exactly entry {i}"
+      :below | :above => "out of range"
+      :not_a_number => "not a pressure"
+    })
+  }
+}
+```
+
+That prints `between entries 2 and 3`, `exactly entry 1` and `out of range`. Positions count from 0 in the keys that you gave, so they index your other columns too.
+
+| Call | What it does |
+|-|-|
+| `Table(keys)` | Copies F64 keys into a table, at 8 bytes each. It fails with a `BadKey` that names the first key that's out of order, repeated or NaN. |
+| `locate_all(pressures)` | Returns a `Location` for each pressure, in the order asked. It allocates just that list. |
+| `locate_into(pressures, edit locations)` | The same, into your own buffer, with no allocation. It panics unless the two sizes are equal. |
+| `locate(pressure)` | Locates one pressure, with no allocation. |
+| `size()`, `key(position)` | Read the keys back, so that you needn't keep the originals. `key` panics past the end. |
+
+demo/main.stet interpolates boiling points in a short steam table:
+
+    stet build demo/main.stet -o tmp/demo && tmp/demo
+
+## Speed
+The benchmark times ten million random lookups in a made-up table of each size that you give it:
+
+    stet build bench/main.stet -o tmp/bench && tmp/bench 1000 10000000
+
+On one core of a virtual Xeon server, it measured:
+
+| Keys | `Table(keys)` | `locate_all` | `locate` | Binary search |
+|-:|-:|-:|-:|-:|
+| 1,000 | under 1 ms | 0.08 s | 0.2 s | 0.2 s |
+| 10,000,000 | 0.03 s | 0.3 s | 1.1 s | 2.2 s |
+| 100,000,000 | 0.5 s | 1.0 s | 2.2 s | 4.2 s |
+
+## What's proved, and what's tested
+Proved:
+- A table is refused exactly when its keys aren't strictly increasing or one is NaN. An accepted table has as many keys as it was given.
+- Every lookup ends, and `locate_all` returns as many answers as there are pressures.
+- `locate` and `locate_into` never allocate. The compiler checks that for this package's native build, and not for JavaScript.
+
+Only tested:
+- That the answers are right and in order, including exact hits and pressures out of range. Batches are compared with an ordinary binary search at and beside every key of tables of 0 to 130 keys and a few deeper ones, for 0 to 193 pressures at a time, and on generated floats. test/full_size.sh compares ten million lookups in ten million keys, and fails if they take ten seconds.
+- That `key` gives back the original keys, and that a refusal names the first key at fault.
+
+The tree's indexes and arithmetic aren't all proved to be in range. The rest are checked at run time, so a slip there would panic.
