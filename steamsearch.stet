@@ -8,6 +8,10 @@ import ./eytzinger { Shape, root }
 // How many searches go down the tree together. On ten million keys, 32 and 128 were both slower.
 const batch_width = 64
 
+// How many pressures a core takes at a time, and how many make it worth waking the other cores.
+const part_size = 16 * batch_width
+const parallel_size = 4 * part_size
+
 // The top levels take 64 KB and stay in the cache, so prefetching from them only costs time.
 const cached_levels = 13
 
@@ -91,18 +95,27 @@ pub fn Table.locate(self, pressure: F64) -> Location {
   @finish(slot, pressure)
 }
 
-// Locates any number of pressures, in the order given. It only allocates the list that it returns.
+// Locates any number of pressures, in the order given. Thousands of them are shared among the
+// cores. It allocates the list that it returns, and nothing for each pressure.
 pub fn Table.locate_all(self, pressures: [F64]) -> List<Location> {
   claim terminates
   claim result.size == pressures.size
   tested claim every i, pressure in pressures { @is_located(pressure, result[i]) }
 
   var locations = List.filled(pressures.size, Location.below)
-  @locate_into(pressures, edit locations)
+  if pressures.size < parallel_size {
+    @locate_into(pressures, edit locations)
+  } else {
+    locations.parallel_chunks(part_size, (start, edit part) => {
+      @locate_into(pressures[start..start + part.size], edit part)
+    })
+  }
+
   locations
 }
 
-// Sets `locations[i]` to where `pressures[i]` falls, so that a caller can reuse one buffer.
+// Sets `locations[i]` to where `pressures[i]` falls, so that a caller can reuse one buffer. It
+// stays on the caller's thread, since starting others would allocate.
 pub fn Table.locate_into(self, pressures: [F64], edit locations: [Location]) {
   require locations.size == pressures.size
   claim never allocates

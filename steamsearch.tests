@@ -152,3 +152,9 @@ test "a deep table answers no batch, part of a batch, a full one and a bit more"
   count = each(0, 1, batch_width, batch_width + 1)
   expect_agreement(keys, List.filled_by(count, i => F64(i) * 1_000_000.0 + 3.0))
 }
+
+test "a call that's shared among the cores keeps its order, whatever its last part's size" {
+  keys = uneven_keys(75)
+  count = parallel_size + each(-1, 0, 1, batch_width, part_size - 1)
+  expect_agreement(keys, shuffled(probes(keys).repeat(30))[..count])
+}

@@ -1,7 +1,7 @@
 // Times a simulator's run: one table of ten million keys, and then 1,000 time steps of 100,000
 // lookups each. Only the package's calls are timed, and it fails on any wrong answer.
 //
-// It calls `locate_into`, or with the argument `locate_all` that instead.
+// It calls `locate_all`, or with the argument `locate_into` that instead.
 import random
 import steamsearch { Location, Table }
 
@@ -17,7 +17,7 @@ data BadArguments {}
 data WrongAnswer { pressure: F64 }
 
 BadArguments is Shown {
-  fn text(self) -> Text { "the only argument is locate_into or locate_all" }
+  fn text(self) -> Text { "the only argument is locate_all or locate_into" }
 }
 
 // Neighbouring gaps differ by up to a thousand times.
@@ -93,8 +93,8 @@ fn report(label: Str, time: Duration) {
 
 fn main() {
   reuses_buffer = match Env.args() {
-    [] | ["locate_into"] => true
-    ["locate_all"] => false
+    [] | ["locate_all"] => false
+    ["locate_into"] => true
     else => fail BadArguments {}
   }
 
