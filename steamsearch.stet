@@ -15,6 +15,14 @@ const parallel_size = 4 * part_size
 // The top levels take 64 KB and stay in the cache, so prefetching from them only costs time.
 const cached_levels = 13
 
+// A slot's descendants in any one level lie side by side, so down to three levels below it they fit
+// a cache line. That's four levels that a search can fetch at once, without fetching a line in
+// vain.
+const line_levels = 4
+
+// The slot that each search of a batch has come down to.
+type Lanes = [Int; batch_width]
+
 // A table's keys, arranged for searching. It takes 8 bytes for each key.
 pub type Table { slots: List<F64> } where slots.size >= 1  // Slot 0 is unused.
   tested claim is_search_tree(@slots)
@@ -122,36 +130,76 @@ pub fn Table.locate_into(self, pressures: [F64], edit locations: [Location]) {
   claim terminates
   tested claim every i, pressure in pressures { @is_located(pressure, locations[i]) }
 
-  // Full batches have a call of their own, where the width is a constant and the loops unroll.
   var start = 0
   while pressures.size - start >= batch_width {
     end = start + batch_width
-    @locate_batch(pressures[start..end], edit locations[start..end], batch_width)
+    @locate_full_batch(pressures[start..end], edit locations[start..end])
     start = end
   }
 
-  @locate_batch(pressures[start..], edit locations[start..], pressures.size - start)
+  if start < pressures.size {
+    @locate_short_batch(pressures[start..], edit locations[start..])
+  }
 }
 
 // Takes all of a batch's searches down one level before any goes on to the next. No search depends
 // on another, so their waits for memory overlap.
-inline fn Table.locate_batch(self, pressures: [F64], edit locations: [Location], width: Size) {
-  require width <= batch_width, pressures.size == width, locations.size == width
+fn Table.locate_full_batch(self, pressures: [F64], edit locations: [Location]) {
+  require pressures.size == batch_width, locations.size == batch_width
+
+  var lanes = [root; batch_width], level_end = 2 * root, levels_left = @shape().levels()
+  while level_end < @slots.size {
+    invariant level_end > root, every i in 0..batch_width { root <= lanes[i] < level_end }
+
+    @descend_level(pressures, edit lanes, level_end)
+    level_end *= 2
+    levels_left -= 1
+
+    // Fetching in bursts keeps prefetches out of the loop above, which can then be vectorized.
+    if level_end > 1 << cached_levels and levels_left % line_levels == 0 {
+      for i in 0..batch_width {
+        for depth in 0..line_levels { @slots.prefetch(lanes[i] << depth) }
+      }
+    }
+  }
+
+  for i in 0..batch_width { locations[i] = @finish(lanes[i], pressures[i]) }
+}
+
+// Takes each search down from the level whose slots end before `level_end`. The clauses are what
+// lets the compiler drop this loop's guards.
+inline fn Table.descend_level(self, pressures: [F64], edit lanes: Lanes, level_end: Int) {
+  require pressures.size <= batch_width, level_end < @slots.size
+  proved require every i in 0..pressures.size { root <= lanes[i] < level_end }
+  claim every i in 0..pressures.size { root <= lanes[i] < 2 * level_end }
+
+  for i in 0..pressures.size {
+    invariant every j in 0..pressures.size {
+      root <= lanes[j] < (if j < i { 2 * level_end } else { level_end })
+    }
+
+    lanes[i] = @descend(lanes[i], pressures[i])
+  }
+}
+
+// The same, for the pressures that don't fill a batch.
+fn Table.locate_short_batch(self, pressures: [F64], edit locations: [Location]) {
+  require pressures.size < batch_width, locations.size == pressures.size
 
   levels = @shape().levels()
   var lanes = [root; batch_width]
   for _ in 1..min(levels, cached_levels) {
-    for i in 0..width { lanes[i] = @descend(lanes[i], pressures[i]) }
+    for i, pressure in pressures { lanes[i] = @descend(lanes[i], pressure) }
   }
 
   for _ in cached_levels..levels {
-    for i in 0..width {
-      lanes[i] = @descend(lanes[i], pressures[i])
+    for i, pressure in pressures {
+      lanes[i] = @descend(lanes[i], pressure)
       @slots.prefetch(lanes[i])
     }
   }
 
-  for i in 0..width { locations[i] = @finish(lanes[i], pressures[i]) }
+  for i, pressure in pressures { locations[i] = @finish(lanes[i], pressure) }
 }
 
 // Goes to the right child if the slot's key is at most the pressure, and otherwise to the left. An

@@ -158,3 +158,9 @@ test "a call that's shared among the cores keeps its order, whatever its last pa
   count = parallel_size + each(-1, 0, 1, batch_width, part_size - 1)
   expect_agreement(keys, shuffled(probes(keys).repeat(30))[..count])
 }
+
+test "batches agree with binary search wherever their bursts of prefetches fall" {
+  keys = uneven_keys((1 << each(cached_levels + 1..=cached_levels + line_levels)) + 100)
+  pressures = List.filled_by(2 * batch_width - 1, i => keys[i * i * i % keys.size] + F64(i % 3 - 1))
+  expect_agreement(keys, pressures)
+}
