@@ -19,6 +19,7 @@ const cached_levels = 13
 // a cache line. That's four levels that a search can fetch at once, without fetching a line in
 // vain.
 const line_levels = 4
+const line_size = 1 << (line_levels - 1)  // In keys.
 
 // The slot that each search of a batch has come down to.
 type Lanes = [Int; batch_width]
@@ -151,12 +152,12 @@ fn Table.locate_full_batch(self, pressures: [F64], edit locations: [Location]) {
   while level_end < @slots.size {
     invariant level_end > root, every i in 0..batch_width { root <= lanes[i] < level_end }
 
-    @descend_level(pressures, edit lanes, level_end)
+    @descend_level(pressures, edit lanes, level_end, prefetches: false)
     level_end *= 2
     levels_left -= 1
 
     // Fetching in bursts keeps prefetches out of the loop above, which can then be vectorized.
-    if level_end > 1 << cached_levels and levels_left % line_levels == 0 {
+    if @is_worth_fetching(level_end / 2) and levels_left % line_levels == 0 {
       for i in 0..batch_width {
         for depth in 0..line_levels { @slots.prefetch(lanes[i] << depth) }
       }
@@ -168,38 +169,50 @@ fn Table.locate_full_batch(self, pressures: [F64], edit locations: [Location]) {
 
 // Takes each search down from the level whose slots end before `level_end`. The clauses are what
 // lets the compiler drop this loop's guards.
-inline fn Table.descend_level(self, pressures: [F64], edit lanes: Lanes, level_end: Int) {
+inline fn Table.descend_level(
+  self,
+  pressures: [F64],
+  edit lanes: Lanes,
+  level_end: Int,
+  prefetches: Bool,
+) {
   require pressures.size <= batch_width, level_end < @slots.size
   proved require every i in 0..pressures.size { root <= lanes[i] < level_end }
   claim every i in 0..pressures.size { root <= lanes[i] < 2 * level_end }
 
   for i in 0..pressures.size {
-    invariant every j in 0..pressures.size {
-      root <= lanes[j] < (if j < i { 2 * level_end } else { level_end })
-    }
+    invariant every j in 0..i { root <= lanes[j] < 2 * level_end }
+    invariant every j in i..pressures.size { root <= lanes[j] < level_end }
 
     lanes[i] = @descend(lanes[i], pressures[i])
+    if prefetches { @slots.prefetch(line_size * lanes[i]) }
   }
 }
 
-// The same, for the pressures that don't fill a batch.
+// The same, for the pressures that don't fill a batch. There may be too few to keep the memory busy
+// in bursts, so each step fetches the line that its search will need three levels further down.
 fn Table.locate_short_batch(self, pressures: [F64], edit locations: [Location]) {
   require pressures.size < batch_width, locations.size == pressures.size
 
-  levels = @shape().levels()
-  var lanes = [root; batch_width]
-  for _ in 1..min(levels, cached_levels) {
-    for i, pressure in pressures { lanes[i] = @descend(lanes[i], pressure) }
-  }
+  var lanes = [root; batch_width], level_end = 2 * root
+  while level_end < @slots.size {
+    invariant level_end > root, every i in 0..pressures.size { root <= lanes[i] < level_end }
 
-  for _ in cached_levels..levels {
-    for i, pressure in pressures {
-      lanes[i] = @descend(lanes[i], pressure)
-      @slots.prefetch(lanes[i])
+    if @is_worth_fetching(line_size * level_end) {
+      @descend_level(pressures, edit lanes, level_end, prefetches: true)
+    } else {
+      @descend_level(pressures, edit lanes, level_end, prefetches: false)
     }
+
+    level_end *= 2
   }
 
   for i, pressure in pressures { locations[i] = @finish(lanes[i], pressure) }
+}
+
+// Whether the tree has a level that starts at this slot, below those that stay in the cache.
+inline fn Table.is_worth_fetching(self, level_start: Int) -> Bool {
+  1 << cached_levels <= level_start < @slots.size
 }
 
 // Goes to the right child if the slot's key is at most the pressure, and otherwise to the left. An
