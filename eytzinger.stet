@@ -33,16 +33,27 @@ pub inline fn Shape.slot_of(self, position: Size) -> Int {
   (@floor_start() + number) >> (number.trailing_zeros() + 1)
 }
 
-// Takes the last step of a search that has come down to `slot`, in the last level, and returns how
-// many keys the search has passed. `passes` says whether it passes the key in a slot.
-pub inline fn Shape.count_passed(self, slot: Int, passes: fn(Int) -> Bool) -> Size {
-  if @size == 0 { return 0 }
+// Where a search ends: how many keys it has passed, and the slot of the last one, or 0 if none.
+pub data Passed { count: Int, last_slot: Int }
+
+// Takes the last step of a search that has come down to `slot`, in the last level. `passes` says
+// whether it passes the key in a slot.
+pub inline fn Shape.last_step(self, slot: Int, passes: fn(Int) -> Bool) -> Passed {
+  require @size > 0
 
   // A slot that doesn't exist is to the right of the last leaf, so the search has passed that leaf.
   // Asking about it instead saves a branch that couldn't be predicted.
   leaf = min(slot, @size)
+  leaf_passed = Int(passes(leaf))
+
+  // A slot's bits spell the path to it, with a 1 for each key passed. So the last key passed is
+  // where the path ends once its lowest 1 is cut off.
+  path = 2 * slot + (leaf_passed & Int(slot == leaf))
 
   // With i slots of the last level to its left, the search has passed i keys of the levels above,
   // and as many of those i leaves as exist. Then there's the leaf itself.
-  slot + leaf - @floor_start() + Int(passes(leaf))
+  Passed {
+    count: slot + leaf - @floor_start() + leaf_passed,
+    last_slot: path >> (path.trailing_zeros() + 1),
+  }
 }

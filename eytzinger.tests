@@ -29,3 +29,13 @@ test "a tree too large to build has its ends and its root in the right slots" {
   expect one_leaf.slot_of(half / 2) == root
   expect one_leaf.slot_of(half - 1) == half - 1
 }
+
+test "a search's last step counts the keys passed, and names the last of them" {
+  shape = Shape(each(1..=40))
+  count = each(0..=shape.size)
+  passed = List.filled_by(count, position => shape.slot_of(position))
+  var slot = root
+  for _ in 1..shape.levels() { slot = 2 * slot + Int(passed.has(slot)) }
+  expect shape.last_step(slot, leaf => passed.has(leaf))
+    == Passed { count, last_slot: passed.last() else 0 }
+}

@@ -3,7 +3,7 @@
 
 pub module
 
-import ./eytzinger { Shape, root }
+import ./eytzinger { Passed, Shape, root }
 
 // How many searches go down the tree together. On ten million keys, 32 and 128 were both slower.
 const batch_width = 64
@@ -223,15 +223,20 @@ inline fn Table.descend(self, slot: Int, pressure: F64) -> Int {
 
 // Ends a search that has come down to a slot of the last level, which may not exist.
 inline fn Table.finish(self, slot: Int, pressure: F64) -> Location {
-  count = @shape().count_passed(slot, leaf => @slots[leaf] <= pressure)
-  if count == 0 {
-    return if pressure.is_nan() { :not_a_number } else { :below }
+  if @size() == 0 { return under_every_key(pressure) }
+
+  // The search went through the last key that it passed, so that's still in the cache.
+  Passed { count, last_slot } = @shape().last_step(slot, leaf => @slots[leaf] <= pressure)
+  is_hit = @slots[last_slot] == pressure
+  if 0 < count < @size() {
+    return if is_hit { :at(count - 1) } else { :between(count - 1) }
   }
 
-  // The search went through this key, so it's still in the cache.
-  position = count - 1
-  if @key(position) == pressure { return :at(position) }
-  if count == @size() { :above } else { :between(position) }
+  if count == 0 { under_every_key(pressure) } else if is_hit { :at(count - 1) } else { :above }
+}
+
+inline fn under_every_key(pressure: F64) -> Location {
+  if pressure.is_nan() { :not_a_number } else { :below }
 }
 
 inline fn Table.shape(self) -> Shape { Shape(@size()) }
