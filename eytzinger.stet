@@ -46,14 +46,19 @@ pub inline fn Shape.last_step(self, slot: Int, passes: fn(Int) -> Bool) -> Passe
   leaf = min(slot, @size)
   leaf_passed = Int(passes(leaf))
 
-  // A slot's bits spell the path to it, with a 1 for each key passed. So the last key passed is
-  // where the path ends once its lowest 1 is cut off.
+  // A search turns right at each key that it passes, and left where there's no key.
   path = 2 * slot + (leaf_passed & Int(slot == leaf))
 
   // With i slots of the last level to its left, the search has passed i keys of the levels above,
   // and as many of those i leaves as exist. Then there's the leaf itself.
-  Passed {
-    count: slot + leaf - @floor_start() + leaf_passed,
-    last_slot: path >> (path.trailing_zeros() + 1),
-  }
+  Passed { count: slot + leaf - @floor_start() + leaf_passed, last_slot: last_right_turn(path) }
+}
+
+// A slot's bits spell the path to it, with a 1 for each turn to the right. Cutting the path off at
+// its lowest 1 gives the slot where it last turned right, which is 0 if it never did.
+inline fn last_right_turn(path: Int) -> Int {
+  require path >= root
+  claim 0 <= result <= (if path % 2 == 1 { path / 2 } else { path / 4 })
+
+  path >> (path.trailing_zeros() + 1)
 }

@@ -15,9 +15,8 @@ const parallel_size = 4 * part_size
 // The top levels take 64 KB and stay in the cache, so prefetching from them only costs time.
 const cached_levels = 13
 
-// A slot's descendants in any one level lie side by side, so down to three levels below it they fit
-// a cache line. That's four levels that a search can fetch at once, without fetching a line in
-// vain.
+// A slot's descendants in any one level lie side by side, and down to three levels below it they
+// fit a cache line. So a search can fetch four levels at once, and will use every line.
 const line_levels = 4
 const line_size = 1 << (line_levels - 1)  // In keys.
 
@@ -144,19 +143,21 @@ pub fn Table.locate_into(self, pressures: [F64], edit locations: [Location]) {
 }
 
 // Takes all of a batch's searches down one level before any goes on to the next. No search depends
-// on another, so their waits for memory overlap.
+// on another, so their waits for memory overlap. As a `simd fn`, this was a sixth slower.
 fn Table.locate_full_batch(self, pressures: [F64], edit locations: [Location]) {
   require pressures.size == batch_width, locations.size == batch_width
 
   var lanes = [root; batch_width], level_end = 2 * root, levels_left = @shape().levels()
   while level_end < @slots.size {
-    invariant level_end > root, every i in 0..batch_width { root <= lanes[i] < level_end }
+    invariant root < level_end <= 2 * @slots.size
+    invariant every i in 0..batch_width { root <= lanes[i] < level_end }
 
     @descend_level(pressures, edit lanes, level_end, prefetches: false)
     level_end *= 2
     levels_left -= 1
 
-    // Fetching in bursts keeps prefetches out of the loop above, which can then be vectorized.
+    // Fetching in bursts keeps prefetches out of the descent, which can then be vectorized. The
+    // bursts are counted from the bottom, so that none reaches past the last level.
     if @is_worth_fetching(level_end / 2) and levels_left % line_levels == 0 {
       for i in 0..batch_width {
         for depth in 0..line_levels { @slots.prefetch(lanes[i] << depth) }
@@ -196,7 +197,8 @@ fn Table.locate_short_batch(self, pressures: [F64], edit locations: [Location]) 
 
   var lanes = [root; batch_width], level_end = 2 * root
   while level_end < @slots.size {
-    invariant level_end > root, every i in 0..pressures.size { root <= lanes[i] < level_end }
+    invariant root < level_end <= 2 * @slots.size
+    invariant every i in 0..pressures.size { root <= lanes[i] < level_end }
 
     if @is_worth_fetching(line_size * level_end) {
       @descend_level(pressures, edit lanes, level_end, prefetches: true)
@@ -232,7 +234,13 @@ inline fn Table.finish(self, slot: Int, pressure: F64) -> Location {
     return if is_hit { :at(count - 1) } else { :between(count - 1) }
   }
 
-  if count == 0 { under_every_key(pressure) } else if is_hit { :at(count - 1) } else { :above }
+  if count != @size() {
+    under_every_key(pressure)
+  } else if is_hit {
+    :at(count - 1)
+  } else {
+    :above
+  }
 }
 
 inline fn under_every_key(pressure: F64) -> Location {
