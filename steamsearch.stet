@@ -182,6 +182,7 @@ inline fn Table.descend_level(
   claim every i in 0..pressures.size { root <= lanes[i] < 2 * level_end }
 
   for i in 0..pressures.size {
+    // The lanes before this one have gone down a level, and the rest haven't yet.
     invariant every j in 0..i { root <= lanes[j] < 2 * level_end }
     invariant every j in i..pressures.size { root <= lanes[j] < level_end }
 
@@ -198,6 +199,8 @@ fn Table.locate_short_batch(self, pressures: [F64], edit locations: [Location]) 
   var lanes = [root; batch_width], level_end = 2 * root
   while level_end < @slots.size {
     invariant root < level_end <= 2 * @slots.size
+
+    // Every lane is in the tree, which is what `descend_level` needs in place of its guards.
     invariant every i in 0..pressures.size { root <= lanes[i] < level_end }
 
     if @is_worth_fetching(line_size * level_end) {
