@@ -10,7 +10,7 @@
 3. A pressure beyond either end is reported as out of range, and never given an entry.
 4. My answers come back in the order that I asked, one for each pressure.
 5. A table whose keys aren't strictly increasing is refused, and every other table is accepted.
-6. A lookup allocates nothing, and ten million lookups in ten million keys take seconds at most.
+6. Nothing is allocated for each lookup, and `locate` and `locate_into` allocate nothing at all. Ten million lookups in ten million keys take seconds at most.
 
 ## Other rules
 - Keys and pressures are compared as floats, with no tolerance. So -0.0 hits a key of 0.0, and a table with both has a repeated key.

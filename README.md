@@ -1,6 +1,6 @@
 # steamsearch
 
-A Stet package that finds the table entries on either side of each pressure, and stays quick on tables that are too large for the cache. It stores the keys in Eytzinger order, descends without branching on them, and takes 64 searches down a level at a time so that their waits for memory overlap.
+A Stet package that finds the table entries on either side of each pressure, and stays quick on tables that are too large for the cache. It stores the keys in Eytzinger order, descends without branching on them, and takes 64 searches down a level at a time so that their waits for memory overlap. A large `locate_all` is shared among the cores.
 
 Add it to your program with `stet add PATH/TO/THIS/FOLDER local/steamsearch`, and then:
 
@@ -25,8 +25,8 @@ That prints `between entries 2 and 3`, `exactly entry 1` and `out of range`. Pos
 | Call | What it does |
 |-|-|
 | `Table(keys)` | Copies F64 keys into a table, at 8 bytes each. It fails with a `BadKey` that names the first key that's out of order, repeated or NaN. |
-| `locate_all(pressures)` | Returns a `Location` for each pressure, in the order asked. It allocates just that list. |
-| `locate_into(pressures, edit locations)` | The same, into your own buffer, with no allocation. It panics unless the two sizes are equal. |
+| `locate_all(pressures)` | Returns a `Location` for each pressure, in the order asked. It allocates that list, and nothing for each pressure. From 4,096 pressures up it uses every idle core, starting threads the first time. `STET_CORES` limits how many. |
+| `locate_into(pressures, edit locations)` | The same, into your own buffer, with no allocation and on your own thread. It panics unless the two sizes are equal. |
 | `locate(pressure)` | Locates one pressure, with no allocation. |
 | `size()`, `key(position)` | Read the keys back, so that you needn't keep the originals. `key` panics past the end. |
 
@@ -35,17 +35,30 @@ demo/main.stet interpolates boiling points in a short steam table:
     stet build demo/main.stet -o tmp/demo && tmp/demo
 
 ## Speed
-The benchmark times ten million random lookups in a made-up table of each size that you give it:
+These times are from a virtual Xeon server with four cores. They vary by a third or more with its neighbors' load, since a large table's lookups mostly wait for memory.
+
+One benchmark plays a simulator's run. It builds a table of ten million keys, and asks for 100,000 pressures in each of 1,000 time steps:
+
+    stet build bench/simulator.stet -o tmp/simulator && tmp/simulator
+
+| Part of the run | By `locate_all` | By `locate_into` |
+|-|-:|-:|
+| `Table(keys)` | 0.03 s | 0.03 s |
+| 90 million pressures, in calls of 90,000 | 0.8 s | 3.0 s |
+| 9 million, in calls of 2 to 40 | 0.4 s | 0.4 s |
+| 1 million, singly by `locate` | 0.12 s | 0.12 s |
+
+The other times ten million random lookups in a made-up table of each size that you give it:
 
     stet build bench/main.stet -o tmp/bench && tmp/bench 1000 10000000
 
-On one core of a virtual Xeon server, it measured:
-
 | Keys | `Table(keys)` | `locate_all` | `locate` | Binary search |
 |-:|-:|-:|-:|-:|
-| 1,000 | under 1 ms | 0.08 s | 0.2 s | 0.2 s |
-| 10,000,000 | 0.03 s | 0.3 s | 1.1 s | 2.2 s |
-| 100,000,000 | 0.5 s | 1.0 s | 2.2 s | 4.2 s |
+| 1,000 | under 1 ms | 0.03 s | 0.2 s | 0.2 s |
+| 10,000,000 | 0.03 s | 0.1 s | 1.3 s | 2.7 s |
+| 100,000,000 | 0.3 s | 0.13 s | 2.0 s | 4.5 s |
+
+A program that calls `locate_all` links the runtime for threads, which adds about 1 MB to it.
 
 ## What's proved, and what's tested
 Proved:
@@ -54,7 +67,7 @@ Proved:
 - `locate` and `locate_into` never allocate. The compiler checks that for this package's native build, and not for JavaScript.
 
 Only tested:
-- That the answers are right and in order, including exact hits and pressures out of range. Batches are compared with an ordinary binary search at and beside every key of tables of 0 to 130 keys and a few deeper ones, for 0 to 193 pressures at a time, and on generated floats. test/full_size.sh compares ten million lookups in ten million keys, and fails if they take ten seconds.
+- That the answers are right and in order, including exact hits and pressures out of range. Batches are compared with an ordinary binary search at and beside every key of tables of 0 to 130 keys and a few deeper ones, for 0 to 193 pressures at a time and for several thousand, and on generated floats. test/full_size.sh compares ten million lookups in ten million keys, and fails if they take ten seconds. test/simulator.sh checks each of the simulator's hundred million answers. Only those two scripts run on several threads.
 - That `key` gives back the original keys, and that a refusal names the first key at fault.
 
 The tree's indexes and arithmetic aren't all proved to be in range. The rest are checked at run time, so a slip there would panic.
