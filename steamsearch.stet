@@ -50,6 +50,7 @@ BadKey is Shown {
 // Copies the keys into a table, in linear time. They have to be strictly increasing.
 pub fn Table.new(keys: [F64]) -> Table fails BadKey {
   claim succeeds == is_strictly_increasing(keys)
+  claim if fails refusal { is_first_fault(keys, refusal) }
   claim if succeeds { result.size() == keys.size }
   tested claim if succeeds {
     every position, key in keys { identical(result.key(position), key) }
@@ -64,6 +65,7 @@ pub fn Table.new(keys: [F64]) -> Table fails BadKey {
 
 fn check_keys(keys: [F64]) fails BadKey {
   claim succeeds == is_strictly_increasing(keys)
+  claim if fails refusal { is_first_fault(keys, refusal) }
 
   for position, key in keys {
     if key.is_nan() { fail :not_a_number(position) }
@@ -73,6 +75,15 @@ fn check_keys(keys: [F64]) fails BadKey {
 
 spec fn is_strictly_increasing(keys: [F64]) -> Bool {
   (every key in keys { not key.is_nan() }) and every i in 1..keys.size { keys[i - 1] < keys[i] }
+}
+
+// What each refusal means. The keys before the one that it names would have made a table.
+spec fn is_first_fault(keys: [F64], refusal: BadKey) -> Bool {
+  match refusal {
+    :not_a_number(at) => at < keys.size and is_strictly_increasing(keys[..at]) and keys[at].is_nan()
+    :not_increasing(at) =>
+      0 < at < keys.size and is_strictly_increasing(keys[..at]) and keys[at] <= keys[at - 1]
+  }
 }
 
 // The number of keys.

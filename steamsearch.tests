@@ -24,6 +24,8 @@ test "a refusal names the first key at fault" {
   expect Table([nan]) fails :not_a_number(0)
   expect Table([1.0, nan, 3.0]) fails :not_a_number(1)
   expect Table([1.0, 2.0, nan]) fails :not_a_number(2)
+  expect Table([1.0, nan, 3.0, 2.0]) fails :not_a_number(1)
+  expect Table([2.0, 1.0, nan]) fails :not_increasing(1)
 }
 
 expect "{BadKey.not_a_number(0)}" == "key 0 isn't a number"
