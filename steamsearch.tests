@@ -1,4 +1,5 @@
 import random
+import sim
 
 const infinity = F64.infinity()
 const nan = F64.nan()
@@ -165,4 +166,18 @@ test "batches agree with binary search wherever their bursts of prefetches fall"
   keys = uneven_keys((1 << each(cached_levels + 1..=cached_levels + line_levels)) + 100)
   pressures = List.filled_by(2 * batch_width - 1, i => keys[i * i * i % keys.size] + F64(i % 3 - 1))
   expect_agreement(keys, pressures)
+}
+
+test "locate_all allocates its list and nothing else, on one core or several" {
+  keys = uneven_keys(75)
+  steam = Table(keys)
+  count = each(0, 1, batch_width + 1, parallel_size - 1, parallel_size, 2 * parallel_size + 1)
+  pressures = probes(keys).repeat(40)[..count]
+
+  // This counts what's freed again too, so it sees an allocation that doesn't outlive its lookup.
+  var answers = List<Location>()
+  by_call = sim.bytes_allocated(() => { answers = steam.locate_all(pressures) })
+  by_list = sim.bytes_allocated(() => { answers = List.filled(count, Location.below) })
+  expect by_call == by_list
+  expect by_list >= answers.size
 }
