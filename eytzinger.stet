@@ -5,6 +5,8 @@
 // last level is filled from the left and has no padding. Slots and positions are worked out from
 // each other, since a table of them would cost every lookup another cache miss.
 
+part proofs/eytzinger
+
 pub const root = 1
 
 // The shape of a tree, which depends only on how many keys it has.
@@ -21,16 +23,19 @@ fn Shape.floor_start(self) -> Int { 1 << @levels() }
 // Returns the slot that holds the key at a position.
 pub inline fn Shape.slot_of(self, position: Size) -> Int {
   require position < @size
+  claim root <= result <= @size
 
-  // Number the nodes from 1 in sorted order, as if the last level were full. The leaves get the odd
-  // numbers, so once the real leaves have run out, only the even numbers are used.
+  last_right_turn(@path_past(position + 1))
+}
+
+// Where a search leaves the tree if it passes `count` keys, as a slot of the level below the last.
+inline fn Shape.path_past(self, count: Int) -> Int {
+  require 0 <= count <= @size
+
+  // Each key that it passes puts it a slot further right, and so does each missing leaf. Once the
+  // real leaves have run out, there's one of those before every key.
   leaves = @size + 1 - @floor_start() / 2
-  rank = position + 1
-  number = max(rank, 2 * (rank - leaves))
-
-  // A number's trailing zeros are its node's height, and the bits above its lowest 1 are the path
-  // to it from the root.
-  (@floor_start() + number) >> (number.trailing_zeros() + 1)
+  @floor_start() + max(count, 2 * (count - leaves))
 }
 
 // Where a search ends: how many keys it has passed, and the slot of the last one, or 0 if none.

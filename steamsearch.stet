@@ -25,7 +25,7 @@ type Lanes = [Int; batch_width]
 
 // A table's keys, arranged for searching. It takes 8 bytes for each key.
 pub type Table { slots: List<F64> } where slots.size >= 1  // Slot 0 is unused.
-  tested claim is_search_tree(@slots)
+  claim is_search_tree(@slots)
 
 // Where a pressure falls. Positions count from 0 in the original sorted table.
 pub type Location =
@@ -52,14 +52,25 @@ pub fn Table.new(keys: [F64]) -> Table fails BadKey {
   claim succeeds == is_strictly_increasing(keys)
   claim if fails refusal { is_first_fault(keys, refusal) }
   claim if succeeds { result.size() == keys.size }
-  tested claim if succeeds {
+  claim if succeeds {
     every position, key in keys { identical(result.key(position), key) }
   }
 
   check_keys(keys)
   shape = Shape(keys.size)
   var slots = List.filled(keys.size + 1, 0.0)
-  for position, key in keys { slots[shape.slot_of(position)] = key }
+  for position, key in keys {
+    invariant slots.size == keys.size + 1
+    invariant every done in 0..position { identical(slots[shape.slot_of(done)], keys[done]) }
+
+    // This key doesn't overwrite an earlier one.
+    prove every done in 0..position { shape.slot_of(done) != shape.slot_of(position) } by {
+      eytzinger.slots_differ(shape, done, position)
+    }
+
+    slots[shape.slot_of(position)] = key
+  }
+
   Table { slots }
 }
 

@@ -1,0 +1,32 @@
+// Lemmas about Eytzinger order. None of this is compiled.
+
+part of eytzinger
+
+// No path is this long, since a Size has at most 57 bits.
+const max_path = 1 << 60
+
+// No two positions share a slot.
+pub proof fn slots_differ(shape: Shape, a: Size, b: Size) {
+  require a < b < shape.size
+  claim shape.slot_of(a) != shape.slot_of(b)
+
+  turns_differ(shape.path_past(a + 1), shape.path_past(b + 1))
+}
+
+// Two paths that end in one level last turned right at different slots.
+proof fn turns_differ(a: Int, b: Int) {
+  require root <= a < b < 2 * a, b <= max_path
+  decreases a
+  claim last_right_turn(a) != last_right_turn(b)
+
+  turns_below(a / 2)
+  turns_below(b / 2)
+  if a % 2 == 0 and b % 2 == 0 { turns_differ(a / 2, b / 2) }
+}
+
+// Where the paths to a slot's two children last turned right.
+proof fn turns_below(slot: Int) {
+  require root <= slot <= max_path
+  claim last_right_turn(2 * slot) == last_right_turn(slot)
+  claim last_right_turn(2 * slot + 1) == slot
+}
