@@ -3,7 +3,9 @@
 
 pub module
 
-import ./eytzinger { Passed, Shape, root }
+import ./eytzinger { Passed, Shape, last_left_turn, last_right_turn, root }
+
+part proofs/steamsearch
 
 // How many searches go down the tree together. On ten million keys, 32 and 128 were both slower.
 const batch_width = 64
@@ -111,10 +113,14 @@ pub fn Table.key(self, position: Size) -> F64 {
 pub fn Table.locate(self, pressure: F64) -> Location {
   claim never allocates
   claim terminates
-  tested claim @is_located(pressure, result)
+  claim @is_located(pressure, result)
 
   var slot = root
-  for _ in 1..@shape().levels() {
+  proof starts_at_root(self, pressure)
+  for level in 1..@shape().levels() {
+    invariant 1 << (level - 1) <= slot < 1 << level
+    invariant @leads_to(pressure, slot)
+
     // A lone search has no others to overlap with, so it fetches ahead. A slot's 16 descendants
     // four levels down lie side by side, in about two cache lines.
     @slots.prefetch(16 * slot)
@@ -245,12 +251,21 @@ inline fn Table.is_worth_fetching(self, level_start: Int) -> Bool {
 // Goes to the right child if the slot's key is at most the pressure, and otherwise to the left. An
 // `if` here would be mispredicted half the time.
 inline fn Table.descend(self, slot: Int, pressure: F64) -> Int {
+  claim 2 * slot <= result <= 2 * slot + 1
+  claim if @leads_to(pressure, slot) { @leads_to(pressure, result) }
+
+  proof if @leads_to(pressure, slot) { eytzinger.turns_below(slot) }
   2 * slot + Int(@slots[slot] <= pressure)
 }
 
 // Ends a search that has come down to a slot of the last level, which may not exist.
 inline fn Table.finish(self, slot: Int, pressure: F64) -> Location {
+  proved require root <= slot <= 2 * @slots.size
+  spec has_arrived = @shape().is_in_last_level(slot) and @leads_to(pressure, slot)
+  claim if @size() == 0 or has_arrived { @is_located(pressure, result) }
+
   if @size() == 0 { return under_every_key(pressure) }
+  proof if has_arrived { ends_between_neighbors(self, pressure, slot) }
 
   // The search went through the last key that it passed, so that's still in the cache.
   Passed { count, last_slot } = @shape().last_step(slot, leaf => @slots[leaf] <= pressure)

@@ -25,8 +25,28 @@ proof fn turns_differ(a: Int, b: Int) {
 }
 
 // Where the paths to a slot's two children last turned right.
-proof fn turns_below(slot: Int) {
+pub proof fn turns_below(slot: Int) {
   require root <= slot <= max_path
   claim last_right_turn(2 * slot) == last_right_turn(slot)
   claim last_right_turn(2 * slot + 1) == slot
+  claim last_right_turn(2 * slot + 2) == last_right_turn(slot + 1)
+}
+
+// In sorted order, a slot of the last level lies just between the last two turns of the path to it.
+pub proof fn around_leaf(shape: Shape, slot: Int) {
+  require shape.is_in_last_level(slot)
+
+  spec before = shape.count_before(slot)
+  spec after = before + Int(slot <= shape.size)
+  claim 0 <= before <= after <= shape.size
+  claim last_right_turn(slot) == shape.slot_or_zero(before - 1)
+  claim if slot <= shape.size { slot == shape.slot_of(before) }
+  claim last_left_turn(slot) == shape.slot_or_zero(after)
+
+  turns_below(slot)
+  prove shape.path_past(before) == 2 * slot
+  if slot <= shape.size { prove shape.path_past(before + 1) == 2 * slot + 1 }
+  if after < shape.size { prove shape.path_past(after + 1) == 2 * slot + 2 }
+  prove last_right_turn(shape.floor_start()) == 0
+  prove last_right_turn(2 * shape.floor_start()) == 0
 }

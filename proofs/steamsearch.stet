@@ -1,0 +1,46 @@
+// Why a descent ends at the right keys. None of this is compiled.
+
+part of steamsearch
+
+// Whether a search for this pressure comes to this slot: the pressure is at or over the key where
+// the path last turned right, and isn't where it last turned left. A NaN always turns left.
+spec fn Table.leads_to(self, pressure: F64, slot: Int) -> Bool {
+  opaque
+
+  if not (root <= slot < 2 * @slots.size) { return false }
+  low = last_right_turn(slot)
+  high = last_left_turn(slot)
+  (low == 0 or @slots[low] <= pressure) and (high == 0 or not (@slots[high] <= pressure))
+}
+
+proof fn starts_at_root(steam: Table, pressure: F64) { claim steam.leads_to(pressure, root) }
+
+// A search that has come to the last level has passed some of the keys, and not the next one.
+proof fn ends_between_neighbors(steam: Table, pressure: F64, slot: Int) {
+  require steam.shape().is_in_last_level(slot), steam.leads_to(pressure, slot)
+
+  spec shape = steam.shape()
+  spec count = shape.count_before(slot) + Int(slot <= shape.size and steam.slots[slot] <= pressure)
+  claim 0 <= count <= shape.size
+  claim count == 0 or steam.key(count - 1) <= pressure
+  claim count == shape.size or pressure < steam.key(count) or pressure.is_nan()
+
+  // If its slot doesn't exist, it has passed the last leaf, which is further left.
+  claim slot <= shape.size or steam.slots[shape.size] <= pressure
+
+  eytzinger.around_leaf(shape, slot)
+  if count < shape.size { keys_increase(steam, count, count) }
+  if slot > shape.size {
+    eytzinger.around_leaf(shape, shape.size)
+    keys_increase(steam, shape.count_before(shape.size), count - 1)
+  }
+}
+
+proof fn keys_increase(steam: Table, low: Size, high: Size) {
+  require low <= high < steam.size()
+  decreases high
+  claim not steam.key(low).is_nan() and not steam.key(high).is_nan()
+  claim low == high or steam.key(low) < steam.key(high)
+
+  if low < high { keys_increase(steam, low, high - 1) }
+}
