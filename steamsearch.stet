@@ -156,10 +156,12 @@ pub fn Table.locate_into(self, pressures: [F64], edit locations: [Location]) {
   require locations.size == pressures.size
   claim never allocates
   claim terminates
-  tested claim every i, pressure in pressures { @is_located(pressure, locations[i]) }
+  claim every i, pressure in pressures { @is_located(pressure, locations[i]) }
 
   var start = 0
   while pressures.size - start >= batch_width {
+    invariant every i in 0..start { @is_located(pressures[i], locations[i]) }
+
     end = start + batch_width
     @locate_full_batch(pressures[start..end], edit locations[start..end])
     start = end
@@ -174,11 +176,20 @@ pub fn Table.locate_into(self, pressures: [F64], edit locations: [Location]) {
 // on another, so their waits for memory overlap. As a `simd fn`, this was a sixth slower.
 fn Table.locate_full_batch(self, pressures: [F64], edit locations: [Location]) {
   require pressures.size == batch_width, locations.size == batch_width
+  claim every i, pressure in pressures { @is_located(pressure, locations[i]) }
 
   var lanes = [root; batch_width], level_end = 2 * root, levels_left = @shape().levels()
+  proof {
+    prove every pressure in pressures { @leads_to(pressure, root) } by {
+      starts_at_root(self, pressure)
+    }
+  }
+
   while level_end < @slots.size {
     invariant root < level_end <= 2 * @slots.size
+    invariant @size() == 0 or level_end <= 2 * @size()
     invariant every i in 0..batch_width { root <= lanes[i] < level_end }
+    invariant @is_level_reached(pressures, lanes, level_end)
 
     @descend_level(pressures, edit lanes, level_end, prefetches: false)
     level_end *= 2
@@ -193,7 +204,12 @@ fn Table.locate_full_batch(self, pressures: [F64], edit locations: [Location]) {
     }
   }
 
-  for i in 0..batch_width { locations[i] = @finish(lanes[i], pressures[i]) }
+  proof eytzinger.last_level_ends_at(@shape(), level_end)
+  for i in 0..batch_width {
+    invariant every j in 0..i { @is_located(pressures[j], locations[j]) }
+
+    locations[i] = @finish(lanes[i], pressures[i])
+  }
 }
 
 // Takes each search down from the level whose slots end before `level_end`. The clauses are what
@@ -207,12 +223,16 @@ inline fn Table.descend_level(
 ) {
   require pressures.size <= batch_width, level_end < @slots.size
   proved require every i in 0..pressures.size { root <= lanes[i] < level_end }
+  proved require @is_level_reached(pressures, lanes, level_end)
   claim every i in 0..pressures.size { root <= lanes[i] < 2 * level_end }
+  claim @is_level_reached(pressures, lanes, 2 * level_end)
 
   for i in 0..pressures.size {
     // The lanes before this one have gone down a level, and the rest haven't yet.
     invariant every j in 0..i { root <= lanes[j] < 2 * level_end }
     invariant every j in i..pressures.size { root <= lanes[j] < level_end }
+    invariant every j in 0..i { @has_reached(pressures[j], lanes[j], 2 * level_end) }
+    invariant every j in i..pressures.size { @has_reached(pressures[j], lanes[j], level_end) }
 
     lanes[i] = @descend(lanes[i], pressures[i])
     if prefetches { @slots.prefetch(line_size * lanes[i]) }
@@ -223,13 +243,22 @@ inline fn Table.descend_level(
 // in bursts, so each step fetches the line that its search will need three levels further down.
 fn Table.locate_short_batch(self, pressures: [F64], edit locations: [Location]) {
   require pressures.size < batch_width, locations.size == pressures.size
+  claim every i, pressure in pressures { @is_located(pressure, locations[i]) }
 
   var lanes = [root; batch_width], level_end = 2 * root
+  proof {
+    prove every pressure in pressures { @leads_to(pressure, root) } by {
+      starts_at_root(self, pressure)
+    }
+  }
+
   while level_end < @slots.size {
     invariant root < level_end <= 2 * @slots.size
+    invariant @size() == 0 or level_end <= 2 * @size()
 
     // Every lane is in the tree, which is what `descend_level` needs in place of its guards.
     invariant every i in 0..pressures.size { root <= lanes[i] < level_end }
+    invariant @is_level_reached(pressures, lanes, level_end)
 
     if @is_worth_fetching(line_size * level_end) {
       @descend_level(pressures, edit lanes, level_end, prefetches: true)
@@ -240,7 +269,12 @@ fn Table.locate_short_batch(self, pressures: [F64], edit locations: [Location]) 
     level_end *= 2
   }
 
-  for i, pressure in pressures { locations[i] = @finish(lanes[i], pressure) }
+  proof eytzinger.last_level_ends_at(@shape(), level_end)
+  for i, pressure in pressures {
+    invariant every j in 0..i { @is_located(pressures[j], locations[j]) }
+
+    locations[i] = @finish(lanes[i], pressure)
+  }
 }
 
 // Whether the tree has a level that starts at this slot, below those that stay in the cache.
@@ -251,21 +285,21 @@ inline fn Table.is_worth_fetching(self, level_start: Int) -> Bool {
 // Goes to the right child if the slot's key is at most the pressure, and otherwise to the left. An
 // `if` here would be mispredicted half the time.
 inline fn Table.descend(self, slot: Int, pressure: F64) -> Int {
+  proved require slot < @slots.size, @leads_to(pressure, slot)
   claim 2 * slot <= result <= 2 * slot + 1
-  claim if @leads_to(pressure, slot) { @leads_to(pressure, result) }
+  claim @leads_to(pressure, result)
 
-  proof if @leads_to(pressure, slot) { eytzinger.turns_below(slot) }
+  proof eytzinger.turns_below(slot)
   2 * slot + Int(@slots[slot] <= pressure)
 }
 
 // Ends a search that has come down to a slot of the last level, which may not exist.
 inline fn Table.finish(self, slot: Int, pressure: F64) -> Location {
-  proved require root <= slot <= 2 * @slots.size
-  spec has_arrived = @shape().is_in_last_level(slot) and @leads_to(pressure, slot)
-  claim if @size() == 0 or has_arrived { @is_located(pressure, result) }
+  proved require @size() == 0 or @shape().is_in_last_level(slot), @leads_to(pressure, slot)
+  claim @is_located(pressure, result)
 
   if @size() == 0 { return under_every_key(pressure) }
-  proof if has_arrived { ends_between_neighbors(self, pressure, slot) }
+  proof ends_between_neighbors(self, pressure, slot)
 
   // The search went through the last key that it passed, so that's still in the cache.
   Passed { count, last_slot } = @shape().last_step(slot, leaf => @slots[leaf] <= pressure)

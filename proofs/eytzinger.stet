@@ -50,3 +50,12 @@ pub proof fn around_leaf(shape: Shape, slot: Int) {
   prove last_right_turn(shape.floor_start()) == 0
   prove last_right_turn(2 * shape.floor_start()) == 0
 }
+
+// Whether a level's slots end just before this one, which is so if it's a power of two.
+pub spec fn is_level_end(slot: Int) -> Bool { root < slot <= max_path and slot & (slot - 1) == 0 }
+
+// The first level that ends past the last key is the last.
+pub proof fn last_level_ends_at(shape: Shape, level_end: Int) {
+  require is_level_end(level_end), shape.size < level_end
+  claim if level_end <= 2 * shape.size { level_end == shape.floor_start() }
+}

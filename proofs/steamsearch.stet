@@ -13,6 +13,18 @@ spec fn Table.leads_to(self, pressure: F64, slot: Int) -> Bool {
   (low == 0 or @slots[low] <= pressure) and (high == 0 or not (@slots[high] <= pressure))
 }
 
+// Whether a search has come down to this slot, in the level whose slots end before `level_end`.
+spec fn Table.has_reached(self, pressure: F64, slot: Int, level_end: Int) -> Bool {
+  level_end <= 2 * slot and slot < level_end and @leads_to(pressure, slot)
+}
+
+// Whether every search of a batch has come down to that level.
+spec fn Table.is_level_reached(self, pressures: [F64], lanes: [Int], level_end: Int) -> Bool {
+  eytzinger.is_level_end(level_end)
+    and pressures.size <= lanes.size
+    and every i in 0..pressures.size { @has_reached(pressures[i], lanes[i], level_end) }
+}
+
 proof fn starts_at_root(steam: Table, pressure: F64) { claim steam.leads_to(pressure, root) }
 
 // A search that has come to the last level has passed some of the keys, and not the next one.
