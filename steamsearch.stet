@@ -136,7 +136,7 @@ pub fn Table.locate(self, pressure: F64) -> Location {
 pub fn Table.locate_all(self, pressures: [F64]) -> List<Location> {
   claim terminates
   claim result.size == pressures.size
-  tested claim every i, pressure in pressures { @is_located(pressure, result[i]) }
+  claim every i, pressure in pressures { @is_located(pressure, result[i]) }
 
   var locations = List.filled(pressures.size, Location.below)
   if pressures.size < parallel_size {
