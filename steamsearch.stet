@@ -3,6 +3,9 @@
 
 pub module
 
+// No call that keeps its `require` can stop a simulator.
+must not panic
+
 import ./eytzinger { Passed, Shape, last_left_turn, last_right_turn, root }
 
 part proofs/steamsearch
@@ -283,9 +286,11 @@ inline fn Table.is_worth_fetching(self, level_start: Int) -> Bool {
 }
 
 // Goes to the right child if the slot's key is at most the pressure, and otherwise to the left. An
-// `if` here would be mispredicted half the time.
+// `if` here would be mispredicted half the time. With a `proved require` in place of the plain one,
+// the callers' loops would keep a guard.
 inline fn Table.descend(self, slot: Int, pressure: F64) -> Int {
-  proved require slot < @slots.size, @leads_to(pressure, slot)
+  require root <= slot < @slots.size
+  proved require @leads_to(pressure, slot)
   claim 2 * slot <= result <= 2 * slot + 1
   claim @leads_to(pressure, result)
 

@@ -30,6 +30,14 @@ pub proof fn turns_below(slot: Int) {
   claim last_right_turn(2 * slot) == last_right_turn(slot)
   claim last_right_turn(2 * slot + 1) == slot
   claim last_right_turn(2 * slot + 2) == last_right_turn(slot + 1)
+
+  left_keeps_turn(slot)
+  left_keeps_turn(slot + 1)
+}
+
+proof fn left_keeps_turn(slot: Int) {
+  require root <= slot <= 2 * max_path
+  claim last_right_turn(2 * slot) == last_right_turn(slot)
 }
 
 // In sorted order, a slot of the last level lies just between the last two turns of the path to it.

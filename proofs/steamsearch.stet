@@ -54,5 +54,19 @@ proof fn keys_increase(steam: Table, low: Size, high: Size) {
   claim not steam.key(low).is_nan() and not steam.key(high).is_nan()
   claim low == high or steam.key(low) < steam.key(high)
 
+  follows_previous(steam, high)
   if low < high { keys_increase(steam, low, high - 1) }
+}
+
+// A table's claim, for one key.
+proof fn follows_previous(steam: Table, position: Size) {
+  require position < steam.size()
+  claim not steam.key(position).is_nan()
+  claim position == 0 or steam.key(position - 1) < steam.key(position)
+
+  // Naming the list that the claim is about saves a long search.
+  spec keys = range_list(0, steam.size()).map(at => steam.slots[steam.shape().slot_of(at)])
+  prove is_strictly_increasing(keys)
+  prove identical(keys[position], steam.key(position))
+  prove position == 0 or identical(keys[position - 1], steam.key(position - 1))
 }

@@ -1,0 +1,37 @@
+#!/bin/sh
+# Adds the package to a new program, as a user would. It has to bring no unproved guards, and its
+# claims have to show that an answer can index the user's other columns. `stet add` leaves out
+# proofs/found/, so this also fails if a proof comes to need a long search.
+set -e
+
+package=$(pwd)
+folder=$(mktemp -d)
+trap 'rm -r "$folder"' EXIT
+
+cd "$folder"
+stet new simulator tool empty
+cd simulator
+stet add "$package" local/steamsearch > ../report 2>&1
+cat ../report
+if grep -q 'unproved' ../report; then exit 1; fi
+
+rm -f src/main.tests
+cat > src/main.stet <<'END'
+import local/steamsearch { Location, Table }
+
+fn sample(kilopascals: [F64], celsius: [F64], pressures: [F64]) -> F64 {
+  require celsius.size == kilopascals.size
+  claim never panics
+
+  steam = Table(kilopascals)
+  var locations = List.filled(pressures.size, Location.below), total = 0.0
+  steam.locate_into(pressures, edit locations)
+  if locations.first() is some(:at(i)) { total += celsius[i] }
+  if steam.locate_all(pressures).last() is some(:between(i)) { total += celsius[i + 1] }
+  if steam.locate(total) is :between(i) { total += steam.key(i + 1) }
+  total
+}
+
+fn main() { _ = sample([1.0, 10.0], [7.0, 45.8], [1.0, 5.0]) }
+END
+stet prove
