@@ -1,5 +1,6 @@
 import random
 import sim
+import ./proved { binary_search }
 
 const infinity = F64.infinity()
 const nan = F64.nan()
@@ -31,20 +32,6 @@ test "a refusal names the first key at fault" {
 
 expect "{BadKey.not_a_number(0)}" == "key 0 isn't a number"
 expect "{BadKey.not_increasing(2)}" == "key 2 isn't greater than the one before it"
-
-// The model: an ordinary binary search of the sorted keys, which shares nothing with the package.
-fn binary_search(keys: [F64], pressure: F64) -> Location {
-  if pressure.is_nan() { return :not_a_number }
-
-  var low = 0, high = keys.size
-  while low < high {
-    middle = (low + high) / 2
-    if keys[middle] == pressure { return :at(middle) }
-    if keys[middle] < pressure { low = middle + 1 } else { high = middle }
-  }
-
-  if low == 0 { :below } else if low == keys.size { :above } else { :between(low - 1) }
-}
 
 fn uneven_keys(size: Size) -> List<F64> { List.filled_by(size, i => F64(i * i + 1)) }
 

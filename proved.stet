@@ -1,0 +1,120 @@
+// The rules of NOTES.md from a caller's side: from the keys that go in to the answers that come
+// out. These claims share no helper with the package, not even `key` or `size`. The file has no
+// `pub module` line, so the package's users can't import it.
+import ./steamsearch { BadKey, Location, Table }
+
+pub fn ask_singly(keys: [F64], pressure: F64) -> Location fails BadKey {
+  claim succeeds == is_in_order(keys)
+  claim if succeeds { result == binary_search(keys, pressure) }
+
+  // A pressure that equals a key is a hit on that key.
+  claim if succeeds {
+    every position, key in keys {
+      if key == pressure { result is :at(hit) and hit == position }
+    }
+  }
+
+  // A pressure beyond either end is out of range, and no other is.
+  claim if succeeds and not pressure.is_nan() {
+    (result is :below) == every key in keys { pressure < key }
+  }
+
+  claim if succeeds and keys.size > 0 {
+    (result is :above) == every key in keys { pressure > key }
+  }
+
+  location = build(keys).locate(pressure)
+  proof only_answer(keys, pressure, location)
+  location
+}
+
+pub fn ask_together(keys: [F64], pressures: [F64]) -> List<Location> fails BadKey {
+  claim if succeeds { are_searched(keys, pressures, result) }
+
+  locations = build(keys).locate_all(pressures)
+  proof only_answers(keys, pressures, locations)
+  locations
+}
+
+pub fn ask_into(keys: [F64], pressures: [F64], edit locations: [Location]) fails BadKey {
+  require locations.size == pressures.size
+  claim if succeeds { are_searched(keys, pressures, locations) }
+
+  build(keys).locate_into(pressures, edit locations)
+  proof only_answers(keys, pressures, locations)
+}
+
+inline fn build(keys: [F64]) -> Table fails BadKey {
+  proof neighbors_give_order(keys)
+  Table(keys)
+}
+
+// The model, for these claims and the tests: an ordinary binary search of the sorted keys.
+pub fn binary_search(keys: [F64], pressure: F64) -> Location {
+  claim never panics
+  claim terminates
+  claim if is_in_order(keys) { fits(keys, pressure, result) }
+
+  if pressure.is_nan() { return :not_a_number }
+
+  var low = 0, high = keys.size
+  while low < high {
+    invariant 0 <= low <= high <= keys.size
+    invariant if is_in_order(keys) and low > 0 { keys[low - 1] < pressure }
+    invariant if is_in_order(keys) and high < keys.size { pressure < keys[high] }
+
+    middle = (low + high) / 2
+    if keys[middle] == pressure { return :at(middle) }
+    if keys[middle] < pressure { low = middle + 1 } else { high = middle }
+  }
+
+  if low == 0 { :below } else if low == keys.size { :above } else { :between(low - 1) }
+}
+
+// Every key is a number, and is over all those before it.
+spec fn is_in_order(keys: [F64]) -> Bool {
+  every j in 0..keys.size {
+    not keys[j].is_nan() and every i in 0..j { keys[i] < keys[j] }
+  }
+}
+
+// There's one answer for each pressure, in the order asked, and it's the binary search's.
+spec fn are_searched(keys: [F64], pressures: [F64], locations: [Location]) -> Bool {
+  locations.size == pressures.size
+    and every i, pressure in pressures { locations[i] == binary_search(keys, pressure) }
+}
+
+// What's true of the binary search's answer, and of no other.
+spec fn fits(keys: [F64], pressure: F64, location: Location) -> Bool {
+  match location {
+    :at(position) => position < keys.size and keys[position] == pressure
+    :between(low) => low + 1 < keys.size and keys[low] < pressure < keys[low + 1]
+    :below => if keys.size == 0 { not pressure.is_nan() } else { pressure < keys[0] }
+    :above => keys.size > 0 and pressure > keys[keys.size - 1]
+    :not_a_number => pressure.is_nan()
+  }
+}
+
+proof fn only_answer(keys: [F64], pressure: F64, location: Location) {
+  require is_in_order(keys), fits(keys, pressure, location)
+  claim location == binary_search(keys, pressure)
+}
+
+proof fn only_answers(keys: [F64], pressures: [F64], locations: [Location]) {
+  require is_in_order(keys), locations.size == pressures.size
+  require every i, pressure in pressures { fits(keys, pressure, locations[i]) }
+  claim are_searched(keys, pressures, locations)
+
+  prove every i, pressure in pressures { locations[i] == binary_search(keys, pressure) } by {
+    only_answer(keys, pressure, locations[i])
+  }
+}
+
+proof fn neighbors_give_order(keys: [F64]) {
+  decreases keys.size
+  claim is_in_order(keys)
+    == ((every key in keys { not key.is_nan() })
+      and every i in 1..keys.size { keys[i - 1] < keys[i] })
+
+  if keys.size > 0 { neighbors_give_order(keys[..keys.size - 1]) }
+}
