@@ -66,7 +66,6 @@ pub fn Table.new(keys: [F64]) -> Table fails BadKey {
   shape = Shape(keys.size)
   var slots = List.filled(keys.size + 1, 0.0)
   for position, key in keys {
-    invariant slots.size == keys.size + 1
     invariant every done in 0..position { identical(slots[shape.slot_of(done)], keys[done]) }
 
     // This key doesn't overwrite an earlier one.
@@ -121,9 +120,10 @@ pub fn Table.locate(self, pressure: F64) -> Location {
   claim @is_located(pressure, result)
 
   var slot = root
-  proof starts_at_root(self, pressure)
   for level in 1..@shape().levels() {
     invariant 1 << (level - 1) <= slot < 1 << level
+
+    // The pressure is between the keys where the search last turned right and last turned left.
     invariant @leads_to(pressure, slot)
 
     // A lone search has no others to overlap with, so it fetches ahead. A slot's 16 descendants
@@ -165,8 +165,6 @@ pub fn Table.locate_into(self, pressures: [F64], edit locations: [Location]) {
 
   var start = 0
   while pressures.size - start >= batch_width {
-    invariant every i in 0..start { @is_located(pressures[i], locations[i]) }
-
     end = start + batch_width
     @locate_full_batch(pressures[start..end], edit locations[start..end])
     start = end
@@ -184,16 +182,10 @@ fn Table.locate_full_batch(self, pressures: [F64], edit locations: [Location]) {
   claim every i, pressure in pressures { @is_located(pressure, locations[i]) }
 
   var lanes = [root; batch_width], level_end = 2 * root, levels_left = @shape().levels()
-  proof {
-    prove every pressure in pressures { @leads_to(pressure, root) } by {
-      starts_at_root(self, pressure)
-    }
-  }
-
   while level_end < @slots.size {
-    invariant root < level_end <= 2 * @slots.size
     invariant @size() == 0 or level_end <= 2 * @size()
-    invariant every i in 0..batch_width { root <= lanes[i] < level_end }
+
+    // Each lane is where a lone search for its pressure would be at this level.
     invariant @is_level_reached(pressures, lanes, level_end)
 
     @descend_level(pressures, edit lanes, level_end, prefetches: false)
@@ -210,15 +202,11 @@ fn Table.locate_full_batch(self, pressures: [F64], edit locations: [Location]) {
   }
 
   proof eytzinger.last_level_ends_at(@shape(), level_end)
-  for i in 0..batch_width {
-    invariant every j in 0..i { @is_located(pressures[j], locations[j]) }
-
-    locations[i] = @finish(lanes[i], pressures[i])
-  }
+  for i in 0..batch_width { locations[i] = @finish(lanes[i], pressures[i]) }
 }
 
-// Takes each search down from the level whose slots end before `level_end`. The clauses are what
-// lets the compiler drop this loop's guards.
+// Takes each search down from the level whose slots end before `level_end`. The clauses on the
+// lanes' ranges are what lets the compiler drop this loop's guards.
 inline fn Table.descend_level(
   self,
   pressures: [F64],
@@ -233,11 +221,11 @@ inline fn Table.descend_level(
   claim @is_level_reached(pressures, lanes, 2 * level_end)
 
   for i in 0..pressures.size {
-    // The lanes before this one have gone down a level, and the rest haven't yet.
+    // The lanes before this one have gone down a level.
     invariant every j in 0..i { root <= lanes[j] < 2 * level_end }
+
+    // The rest haven't yet.
     invariant every j in i..pressures.size { root <= lanes[j] < level_end }
-    invariant every j in 0..i { @has_reached(pressures[j], lanes[j], 2 * level_end) }
-    invariant every j in i..pressures.size { @has_reached(pressures[j], lanes[j], level_end) }
 
     lanes[i] = @descend(lanes[i], pressures[i])
     if prefetches { @slots.prefetch(line_size * lanes[i]) }
@@ -251,19 +239,14 @@ fn Table.locate_short_batch(self, pressures: [F64], edit locations: [Location]) 
   claim every i, pressure in pressures { @is_located(pressure, locations[i]) }
 
   var lanes = [root; batch_width], level_end = 2 * root
-  proof {
-    prove every pressure in pressures { @leads_to(pressure, root) } by {
-      starts_at_root(self, pressure)
-    }
-  }
-
   while level_end < @slots.size {
-    invariant root < level_end <= 2 * @slots.size
     invariant @size() == 0 or level_end <= 2 * @size()
+
+    // Each lane is where a lone search for its pressure would be at this level.
+    invariant @is_level_reached(pressures, lanes, level_end)
 
     // Every lane is in the tree, which is what `descend_level` needs in place of its guards.
     invariant every i in 0..pressures.size { root <= lanes[i] < level_end }
-    invariant @is_level_reached(pressures, lanes, level_end)
 
     if @is_worth_fetching(line_size * level_end) {
       @descend_level(pressures, edit lanes, level_end, prefetches: true)
@@ -275,11 +258,7 @@ fn Table.locate_short_batch(self, pressures: [F64], edit locations: [Location]) 
   }
 
   proof eytzinger.last_level_ends_at(@shape(), level_end)
-  for i, pressure in pressures {
-    invariant every j in 0..i { @is_located(pressures[j], locations[j]) }
-
-    locations[i] = @finish(lanes[i], pressure)
-  }
+  for i, pressure in pressures { locations[i] = @finish(lanes[i], pressure) }
 }
 
 // Whether the tree has a level that starts at this slot, below those that stay in the cache.

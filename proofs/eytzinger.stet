@@ -32,7 +32,6 @@ pub proof fn turns_below(slot: Int) {
   claim last_right_turn(2 * slot + 2) == last_right_turn(slot + 1)
 
   left_keeps_turn(slot)
-  left_keeps_turn(slot + 1)
 }
 
 proof fn left_keeps_turn(slot: Int) {

@@ -25,8 +25,6 @@ spec fn Table.is_level_reached(self, pressures: [F64], lanes: [Int], level_end: 
     and every i in 0..pressures.size { @has_reached(pressures[i], lanes[i], level_end) }
 }
 
-proof fn starts_at_root(steam: Table, pressure: F64) { claim steam.leads_to(pressure, root) }
-
 // A search that has come to the last level has passed some of the keys, and not the next one.
 proof fn ends_between_neighbors(steam: Table, pressure: F64, slot: Int) {
   require steam.shape().is_in_last_level(slot), steam.leads_to(pressure, slot)
@@ -66,7 +64,5 @@ proof fn follows_previous(steam: Table, position: Size) {
 
   // Naming the list that the claim is about saves a long search.
   spec keys = range_list(0, steam.size()).map(at => steam.slots[steam.shape().slot_of(at)])
-  prove is_strictly_increasing(keys)
   prove identical(keys[position], steam.key(position))
-  prove position == 0 or identical(keys[position - 1], steam.key(position - 1))
 }
