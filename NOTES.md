@@ -11,8 +11,9 @@
 4. My answers come back in the order that I asked, one for each pressure.
 5. A table whose keys aren't strictly increasing is refused, and every other table is accepted.
 6. Nothing is allocated for each lookup, and `locate` and `locate_into` allocate nothing at all. Ten million lookups in ten million keys take seconds at most.
+7. No call panics if it keeps its documented requirements.
 
 ## Other rules
 - Keys and pressures are compared as floats, with no tolerance. So -0.0 hits a key of 0.0, and a table with both has a repeated key.
 - A key may be negative or infinite. A NaN key is refused, even if it's the only one.
-- A refusal names the first key at fault.
+- A refusal names the first key at fault, and says whether it's NaN or isn't greater than the one before it.

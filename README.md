@@ -61,13 +61,22 @@ The other times ten million random lookups in a made-up table of each size that 
 A program that calls `locate_all` links the runtime for threads, which adds about 1 MB to it.
 
 ## What's proved, and what's tested
-Proved:
-- A table is refused exactly when its keys aren't strictly increasing or one is NaN. An accepted table has as many keys as it was given.
-- Every lookup ends, and `locate_all` returns as many answers as there are pressures.
+Proved, for any keys and any pressures:
+- `locate`, `locate_all` and `locate_into` give just the answers that an ordinary binary search of your keys gives, one for each pressure and in the order asked. So a pressure that equals a key is a hit on that key, and one beyond either end is out of range. proved.stet says this from your keys to the answers, without the package's helpers.
+- A table is refused exactly when its keys aren't strictly increasing or one is NaN. A refusal names the first key at fault, and gives the right reason.
+- An accepted table has as many keys as it was given, and `key` gives each one back.
+- No call panics, unless you give `key` a position past the end, or `locate_into` a buffer of the wrong size.
+- Every lookup ends, and `locate` takes at most one step for each level of the tree.
 - `locate` and `locate_into` never allocate. The compiler checks that for this package's native build, and not for JavaScript.
 
-Only tested:
-- That the answers are right and in order, including exact hits and pressures out of range. Batches are compared with an ordinary binary search at and beside every key of tables of 0 to 130 keys and a few deeper ones, for 0 to 193 pressures at a time and for several thousand, and on generated floats. test/full_size.sh compares ten million lookups in ten million keys, and fails if they take ten seconds. test/simulator.sh checks each of the simulator's hundred million answers. Only those two scripts run on several threads.
-- That `key` gives back the original keys, and that a refusal names the first key at fault.
+Where the proofs stop:
+- They take it that Stet's parallel loop gives a plain loop's result, and they don't cover running out of memory.
+- Your own program's proofs only use these claims from a function that has a claim itself. In test/importer.sh, `claim never panics` proves that an answer can index another column.
 
-The tree's indexes and arithmetic aren't all proved to be in range. The rest are checked at run time, so a slip there would panic.
+Only tested:
+- That `locate_all` allocates its list and nothing for each pressure. The test counts every byte that a call asks for, on both sides of 4,096 pressures. It doesn't start real threads, so it leaves out their memory.
+- The speed. test/full_size.sh fails if `locate_all` takes ten seconds over ten million lookups in ten million keys. Nothing fails on a smaller slowdown, such as a lost prefetch.
+- The optimized code, on several threads. That script compares its answers with binary search, and test/simulator.sh checks each of the simulator's hundred million.
+- The wording of a refusal's message.
+
+The tests also compare batches with binary search at and beside every key of tables of 0 to 130 keys and a few deeper ones, for 0 to 193 pressures at a time and for several thousand, and on generated floats.
