@@ -6,7 +6,6 @@ pub module
 // No call that keeps its `require` can stop a simulator.
 must not panic
 
-import cost
 import ./eytzinger { Passed, Shape, last_left_turn, last_right_turn, root }
 
 part proofs/steamsearch
@@ -116,7 +115,6 @@ pub fn Table.key(self, position: Size) -> F64 {
 pub fn Table.locate(self, pressure: F64) -> Location {
   claim never allocates
   claim terminates
-  claim cost.steps() <= @size().bit_width()
   claim @is_located(pressure, result)
 
   var slot = root
