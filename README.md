@@ -65,7 +65,7 @@ Proved, for any keys and any pressures:
 - `locate`, `locate_all` and `locate_into` give just the answers that an ordinary binary search of your keys gives, one for each pressure and in the order asked. So a pressure that equals a key is a hit on that key, and one beyond either end is out of range. proved.stet says this from your keys to the answers, without the package's helpers.
 - A table is refused exactly when its keys aren't strictly increasing or one is NaN. A refusal names the first key at fault, and gives the right reason.
 - An accepted table has as many keys as it was given, and `key` gives each one back.
-- No call panics, unless you give `key` a position past the end, or `locate_into` a buffer of the wrong size.
+- No call panics, unless you give `key` a position outside the table, or `locate_into` a buffer of the wrong size.
 - Every lookup ends.
 - `locate` and `locate_into` never allocate. The compiler checks that for this package's native build, and not for JavaScript.
 

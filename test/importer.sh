@@ -1,7 +1,7 @@
 #!/bin/sh
 # Adds the package to a new program, as a user would. It has to bring no unproved guards, and its
 # claims have to show that an answer can index the user's other columns. `stet add` leaves out
-# proofs/found/, so this also fails if a proof comes to need a long search.
+# proofs/found/, so this also fails if a proof that a user needs can't be found without that.
 set -e
 
 package=$(pwd)
