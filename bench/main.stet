@@ -67,7 +67,8 @@ fn compare(size: Size) {
 fn main() {
   if Env.args().is_empty() { compare(default_size) }
   for arg in Env.args() {
-    size = arg.to_int() else fail BadSize {}
+    number = arg.to_int() else fail BadSize {}
+    size = Size.of(number) else fail BadSize {}
     if size < 1 { fail BadSize {} }
     compare(size)
   }
