@@ -66,7 +66,7 @@ Proved, for any keys and any pressures:
 - A table is refused exactly when its keys aren't strictly increasing or one is NaN. A refusal names the first key at fault, and gives the right reason.
 - An accepted table has as many keys as it was given, and `key` gives each one back.
 - No call panics, unless you give `key` a position outside the table, or `locate_into` a buffer of the wrong size.
-- Every lookup ends.
+- Building a table ends, and so does every lookup.
 - `locate` and `locate_into` never allocate. The compiler checks that for this package's native build, and not for JavaScript.
 
 Where the proofs stop:

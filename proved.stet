@@ -1,9 +1,14 @@
 // The rules of NOTES.md from a caller's side: from the keys that go in to the answers that come
 // out. These claims share no helper with the package, not even `key` or `size`. The file has no
 // `pub module` line, so the package's users can't import it.
+//
+// The package's `must not panic` takes each public `require` for granted. Here, `never panics`
+// rules out one that a caller with any keys and any pressures wouldn't meet.
 import ./steamsearch { BadKey, Location, Table }
 
 pub fn ask_singly(keys: [F64], pressure: F64) -> Location fails BadKey {
+  claim never panics
+  claim terminates
   claim succeeds == is_in_order(keys)
   claim if succeeds { result == binary_search(keys, pressure) }
 
@@ -29,6 +34,9 @@ pub fn ask_singly(keys: [F64], pressure: F64) -> Location fails BadKey {
 }
 
 pub fn ask_together(keys: [F64], pressures: [F64]) -> List<Location> fails BadKey {
+  claim never panics
+  claim terminates
+  claim succeeds == is_in_order(keys)
   claim if succeeds { are_searched(keys, pressures, result) }
 
   locations = build(keys).locate_all(pressures)
@@ -38,6 +46,9 @@ pub fn ask_together(keys: [F64], pressures: [F64]) -> List<Location> fails BadKe
 
 pub fn ask_into(keys: [F64], pressures: [F64], edit locations: [Location]) fails BadKey {
   require locations.size == pressures.size
+  claim never panics
+  claim terminates
+  claim succeeds == is_in_order(keys)
   claim if succeeds { are_searched(keys, pressures, locations) }
 
   build(keys).locate_into(pressures, edit locations)

@@ -54,6 +54,7 @@ BadKey is Shown {
 
 // Copies the keys into a table, in linear time. They have to be strictly increasing.
 pub fn Table.new(keys: [F64]) -> Table fails BadKey {
+  claim terminates
   claim succeeds == is_strictly_increasing(keys)
   claim if fails refusal { is_first_fault(keys, refusal) }
   claim if succeeds { result.size() == keys.size }
