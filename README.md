@@ -71,7 +71,7 @@ Proved, for any keys and any pressures:
 
 Where the proofs stop:
 - They take it that Stet's parallel loop gives a plain loop's result, and they don't cover running out of memory.
-- Your own program's proofs only use these claims from a function that has a claim itself. In test/importer.sh, `claim never panics` proves that an answer can index another column.
+- Your own program can prove that an answer indexes another column, by `claim never panics` on the function that does so. Under `must not panic`, that's only proved for `locate`, and you have to test the positions from `locate_all` and `locate_into` yourself. test/importer.sh shows both.
 
 Only tested:
 - That `locate_all` allocates its list and nothing for each pressure. The test counts every byte that a call asks for, on both sides of 4,096 pressures. It doesn't start real threads, so it leaves out their memory.

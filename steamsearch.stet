@@ -118,6 +118,10 @@ pub fn Table.locate(self, pressure: F64) -> Location {
   claim terminates
   claim @is_located(pressure, result)
 
+  // These follow from that, but only when they're spelled out can they prove a caller's guards.
+  claim if result is :at(position) { position < @size() }
+  claim if result is :between(low) { low + 1 < @size() }
+
   var slot = root
   for level in 1..@shape().levels() {
     invariant 1 << (level - 1) <= slot < 1 << level

@@ -35,3 +35,30 @@ fn sample(kilopascals: [F64], celsius: [F64], pressures: [F64]) -> F64 {
 fn main() { _ = sample([1.0, 10.0], [7.0, 45.8], [1.0, 5.0]) }
 END
 stet prove
+
+# Under `must not panic`, a lone answer can index another column with no claim from its caller. A
+# batch's answers can be had there too, but the caller has to test their positions.
+cat > src/main.stet <<'END'
+must not panic
+
+import local/steamsearch { Table }
+
+fn sample(kilopascals: [F64], celsius: [F64], pressures: [F64]) -> F64 {
+  require celsius.size == kilopascals.size
+
+  steam = Table(kilopascals)
+  var total = 0.0
+  for location in steam.locate_all(pressures) {
+    if location is :at(i) and i < celsius.size { total += celsius[i] }
+  }
+
+  match steam.locate(total) {
+    :at(i) => celsius[i]
+    :between(i) => celsius[i + 1]
+    else => total
+  }
+}
+
+fn main() { _ = sample([1.0, 10.0], [7.0, 45.8], [1.0, 5.0]) }
+END
+stet prove
