@@ -1,5 +1,6 @@
 import random
 import sim
+import tasks
 import ./proved { binary_search }
 
 const infinity = F64.infinity()
@@ -167,4 +168,28 @@ test "locate_all allocates its list and nothing else, on one core or several" {
   by_list = sim.bytes_allocated(() => { answers = List.filled(count, Location.below) })
   expect by_call == by_list
   expect by_list >= answers.size
+}
+
+test "a table allocates 8 bytes for each key" {
+  keys = uneven_keys(each(0, 1, 1023, 1024, 1025, 1500))
+  bytes = sim.bytes_allocated(() => { _ = Table(keys) })
+  expect bytes == 8 * (keys.size + 1)  // Slot 0 is unused.
+}
+
+test "key panics past the end, and doesn't make a key up" {
+  steam = Table(uneven_keys(each(0..=8)))
+  position = steam.size() + each(0, 1, 100)
+  sim.allow_panics(1)
+  expect tasks.isolated(() => steam.key(position)) fails tasks.StopReport { reason: :panic, .. }
+}
+
+test "locate_into panics on a buffer of the wrong size, which would hold too few or old answers" {
+  steam = Table([1.0, 2.0, 4.0])
+  pressures = List.filled(each(1, batch_width, batch_width + 1), 3.0)
+  size = pressures.size + each(-1, 1)
+  sim.allow_panics(1)
+  expect tasks.isolated(() => {
+    var locations = List.filled(size, Location.below)
+    steam.locate_into(pressures, edit locations)
+  }) fails tasks.StopReport { reason: :panic, .. }
 }
