@@ -77,7 +77,8 @@ Only tested:
 - That `locate_all` allocates its list and nothing for each pressure. The test counts every byte that a call asks for, on both sides of 4,096 pressures. It doesn't start real threads, so it leaves out their memory.
 - That a table takes 8 bytes for each key, and that `key` and `locate_into` do panic when they're misused.
 - The speed. test/full_size.sh fails if `locate_all` takes ten seconds over ten million lookups in ten million keys, and test/simulator.sh fails unless its large calls are 1.5 times as fast as `locate` on one core. Nothing fails on a smaller slowdown, such as a lost prefetch.
-- The optimized code, on several threads. That script compares its answers with binary search, and test/simulator.sh checks each of the simulator's hundred million.
+- The optimized code, on several threads. test/full_size.sh compares its answers with binary search, test/simulator.sh checks each of the simulator's hundred million, and test/optimized.sh gives it the tests' odd floats and small tables.
+- Several callers searching one table at once, in test/callers.stet.
 - The wording of a refusal's message.
 
 The tests also compare batches with binary search at and beside every key of tables of 0 to 130 keys and a few deeper ones, for 0 to 193 pressures at a time and for several thousand, and on generated floats.
