@@ -3,6 +3,7 @@
 ## Open questions about the spec
 - **What is a pressure that's NaN?** It's beyond neither end. It's answered with `:not_a_number`, and the rest of its batch is answered as usual.
 - **Is an empty table refused?** The spec asks for any table length, so it's accepted. It has no key at or under any pressure, so every number is reported as `:below` it.
+- **May a lookup use other cores?** The spec doesn't mention threads. A large `locate_all` uses them for speed, so a malformed `STET_CORES` ends the program there, however late in its run. The alternative is to stay on the caller's thread, as `locate_into` does.
 
 ## Rules that must always hold
 1. I get the entries on either side of my pressure, as positions in the table that I gave, just as an ordinary binary search would find them. That holds for any table length and any number of pressures.

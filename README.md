@@ -25,7 +25,7 @@ That prints `between entries 2 and 3`, `exactly entry 1` and `out of range`. Pos
 | Call | What it does |
 |-|-|
 | `Table(keys)` | Copies F64 keys into a table, at 8 bytes each. It fails with a `BadKey` that names the first key that's out of order, repeated or NaN. |
-| `locate_all(pressures)` | Returns a `Location` for each pressure, in the order asked. It allocates that list, and nothing for each pressure. From 4,096 pressures up it uses every idle core, starting threads the first time. `STET_CORES` limits how many. |
+| `locate_all(pressures)` | Returns a `Location` for each pressure, in the order asked. It allocates that list, and nothing for each pressure. From 4,096 pressures up it uses every idle core, starting threads the first time. `STET_CORES` limits how many, from 1 to 256. |
 | `locate_into(pressures, edit locations)` | The same, into your own buffer, with no allocation and on your own thread. It panics unless the two sizes are equal. |
 | `locate(pressure)` | Locates one pressure, with no allocation. |
 | `size()`, `key(position)` | Read the keys back, so that you needn't keep the originals. `key` panics past the end. |
@@ -71,6 +71,7 @@ Proved, for any keys and any pressures:
 
 Where the proofs stop:
 - They take it that Stet's parallel loop gives a plain loop's result, and they don't cover running out of memory.
+- They don't cover starting the threads. If `STET_CORES` is set to something that isn't a whole number, Stet's runtime ends the program at its first `locate_all` of 4,096 pressures or more.
 - Your own program can prove that an answer indexes another column, by `claim never panics` on the function that does so. Under `must not panic`, that's only proved for `locate`, and you have to test the positions from `locate_all` and `locate_into` yourself. test/importer.sh shows both.
 
 Only tested:

@@ -3,7 +3,7 @@
 
 pub module
 
-// No call that keeps its `require` can stop a simulator.
+// No call that keeps its `require` can panic.
 must not panic
 
 import ./eytzinger { Passed, Shape, last_left_turn, last_right_turn, root }
