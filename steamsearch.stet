@@ -1,5 +1,5 @@
 // Finds the table entries on either side of each pressure, and stays quick on tables that are too
-// large for the cache.
+// large for the cache. A PropertyTable also gives the values there.
 
 pub module
 
@@ -8,7 +8,7 @@ must not panic
 
 import ./eytzinger { Passed, Shape, last_left_turn, last_right_turn, root }
 
-part proofs/steamsearch
+part properties, proofs/steamsearch
 
 // How many searches go down the tree together. On ten million keys, 32 and 128 were both slower.
 const batch_width = 64

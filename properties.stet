@@ -1,0 +1,102 @@
+// Tables that give the values of their columns at each pressure.
+
+part of steamsearch
+
+// Keys, and columns that have a value for each key. It takes 16 bytes for each key, and 8 for each
+// value.
+pub type PropertyTable {
+  search: Table,
+  width: Size,
+
+  // Each key and then its values, in sorted order. So all that's needed between two keys lies side
+  // by side, where the search's own copies of those keys are far apart.
+  rows: List<F64>,
+} where width >= 1 and rows.size == search.size() * width
+
+// Why a property table was refused. It names the first fault, and keys come before columns.
+pub type BadTable =
+  | bad_key(BadKey)
+  | infinite_key(Size)
+  | wrong_length(column: Size, length: Size)
+  | not_finite(column: Size, position: Size)  // The value there is NaN or infinite.
+
+BadTable is Shown {
+  fn text(self) -> Text {
+    match self {
+      :bad_key(fault) => fault.text()
+      :infinite_key(position) => "key {position} is infinite"
+      :wrong_length(column, length) => "column {column} has the wrong length, {length}"
+      :not_finite(column, position) => "column {column}'s value at position {position} isn't finite"
+    }
+  }
+}
+
+// Copies the keys and the columns into a table, in linear time. The keys have to be finite and
+// strictly increasing, and each column needs a finite value for each of them.
+pub fn PropertyTable.new(keys: [F64], columns: [List<F64>]) -> PropertyTable fails BadTable {
+  // An infinite key that's also out of order is refused for its order. Later keys don't matter.
+  if keys.find_where(key => not key.is_finite()) is some(position) {
+    check_keys(keys[..position + 1]) catch fault { fail :bad_key(fault) }
+    fail :infinite_key(position)
+  }
+
+  search = Table(keys) catch fault { fail :bad_key(fault) }
+  check_columns(columns, keys.size)
+  PropertyTable { search, width: columns.size + 1, rows: interleave(keys, columns) }
+}
+
+fn check_columns(columns: [List<F64>], size: Size) fails BadTable {
+  for column, values in columns {
+    if values.size != size { fail :wrong_length(column, values.size) }
+    if values.find_where(value => not value.is_finite()) is some(position) {
+      fail :not_finite(column, position)
+    }
+  }
+}
+
+fn interleave(keys: [F64], columns: [List<F64>]) -> List<F64> {
+  require every values in columns { values.size == keys.size }
+  claim result.size == keys.size * (columns.size + 1)
+
+  var rows = blank_rows(keys.size, columns.size + 1)
+  for position, key in keys {
+    edit row = rows.chunk(position, columns.size + 1)
+    row[0] = key
+    for column, values in columns { row[1 + column] = values[position] }
+  }
+
+  rows
+}
+
+fn blank_rows(count: Size, width: Size) -> List<F64> {
+  claim result.size == count * width
+
+  // No list is ever cut short. A size that overflows runs out of memory, as far smaller ones do.
+  List.filled(count.saturating_mul(width), 0.0)
+}
+
+// The number of keys.
+pub fn PropertyTable.size(self) -> Size { @search.size() }
+
+// The number of columns, which are numbered from 0.
+pub fn PropertyTable.column_count(self) -> Size { @width - 1 }
+
+// Returns the key at a position.
+pub fn PropertyTable.key(self, position: Size) -> F64 {
+  require position < @size()
+
+  @row(position)[0]
+}
+
+// Returns the value that a column stores at a position.
+pub fn PropertyTable.value(self, column: Size, position: Size) -> F64 {
+  require column < @column_count(), position < @size()
+
+  @row(position)[1 + column]
+}
+
+inline fn PropertyTable.row(self, position: Size) -> [F64] {
+  require position < @size()
+
+  @rows.chunk(position, @width)
+}
