@@ -100,3 +100,42 @@ inline fn PropertyTable.row(self, position: Size) -> [F64] {
 
   @rows.chunk(position, @width)
 }
+
+// Locates one pressure, and sets `values[j]` to the value of `columns[j]` there. Out of range, or
+// for a NaN pressure, every value is NaN.
+pub fn PropertyTable.look_up(self, pressure: F64, columns: [Size], edit values: [F64]) -> Location {
+  require every column in columns { column < @column_count() }
+  require values.size == columns.size
+  claim never allocates
+
+  location = @search.locate(pressure)
+  @fill_values(pressure, location, columns, edit values)
+  location
+}
+
+// Every way of asking gets its values from here, so they all give the same bits.
+inline fn PropertyTable.fill_values(
+  self,
+  pressure: F64,
+  location: Location,
+  columns: [Size],
+  edit values: [F64],
+) {
+  require values.size == columns.size
+  proved require every column in columns { column < @column_count() }
+  proved require @search.is_located(pressure, location)
+
+  match location {
+    :at(position) => {
+      row = @row(position)
+      for j, column in columns { values[j] = row[1 + column] }
+    }
+    :between(position) => {
+      low = @row(position)
+      high = @row(position + 1)
+      share = share_of(low[0], high[0], pressure)
+      for j, column in columns { values[j] = blend(low[1 + column], high[1 + column], share) }
+    }
+    :below | :above | :not_a_number => values.fill(F64.nan())
+  }
+}

@@ -67,3 +67,79 @@ test "reading outside a property table panics, and doesn't give the next row's n
   expect_panic(() => { _ = steam.value(0, 4) })
   expect_panic(() => { _ = steam.value(2, 0) })
 }
+
+fn bits(values: [F64]) -> List<u64> { values.map(value => value.bits()) }
+
+// Returns the locations, and each pressure's values in turn. The buffer starts with old numbers.
+fn ask(steam: PropertyTable, pressures: [F64], columns: [Size]) -> (List<Location>, List<F64>) {
+  var locations = List<Location>(), values = List.filled(pressures.size * columns.size, 7.0)
+  for i, pressure in pressures {
+    locations.push(steam.look_up(pressure, columns, edit values.chunk(i, columns.size)))
+  }
+
+  (locations, values)
+}
+
+test "a hit gives its entry, and a pressure between keys the line between theirs" {
+  (locations, values) = ask(table_a(), [300.0, 100.0, 150.0, 1000.0, 900.0], [0, 1])
+  expect locations == [:between(1), :at(0), :between(0), :at(3), :between(2)]
+  expect values == [130.0, 0.75, 100.0, 1.75, 110.0, 1.3125, 180.0, 0.125, 175.0, 0.1875]
+}
+
+test "columns can be listed in any order, with repeats, or not at all" {
+  expect ask(table_a(), [400.0], [1, 0, 1]) == ([:between(1)], [0.625, 140.0, 0.625])
+  expect ask(table_a(), [400.0], []) == ([:between(1)], [])
+  expect ask(PropertyTable(keys_a, []), [400.0], []) == ([:between(1)], [])
+}
+
+test "a pressure that's out of range or NaN gets only NaNs, and doesn't disturb the others" {
+  (locations, values) = ask(table_a(), [99.0, 1001.0, nan, 200.0, infinity], [0, 1])
+  expect locations == [:below, :above, :not_a_number, :at(1), :above]
+  expect bits(values) == bits([nan, nan, nan, nan, nan, nan, 120.0, 0.875, nan, nan])
+}
+
+test "a hit gives the stored bits, whatever its neighbors are" {
+  stored: List<F64> = [-0.0, F64.max_value(), F64.from_bits(1), F64.min_value(), 0.0, -0.0]
+  keys = uneven_keys(stored.size)
+  expect bits(ask(PropertyTable(keys, [stored]), keys, [0]).1) == bits(stored)
+}
+
+fn value_between(keys: [F64], column: List<F64>, pressure: F64) -> F64 {
+  (locations, values) = ask(PropertyTable(keys, [column]), [pressure], [0])
+  expect locations == [:between(0)]
+  values[0]
+}
+
+test "a value doesn't wobble, overshoot or overflow" {
+  expect value_between([100.0, 200.0], [2675.1, 2675.1], 106.0) == 2675.1
+  expect 14.7 <= value_between([0.6, 2.0], [206.1, 14.7], 1.9999999999999998) <= 14.7 + 2e-12
+  expect (value_between([-1e308, 1e308], [-1.5e308, 1.5e308], 5e307) - 7.5e307).abs() <= 1.5e294
+}
+
+test "a property table of one key, or of none" {
+  (locations, values) = ask(PropertyTable([5.0], [[42.0]]), [5.0, 4.0, 6.0], [0])
+  expect locations == [:at(0), :below, :above]
+  expect bits(values) == bits([42.0, nan, nan])
+
+  empty = ask(PropertyTable([], [[]]), [5.0], [0])
+  expect empty.0 == [:below]
+  expect bits(empty.1) == bits([nan])
+}
+
+test "a column that doesn't exist panics, even out of range" {
+  steam = table_a()
+  pressure = each(400.0, 99.0)
+  expect_panic(() => {
+    var values = [0.0; 2]
+    _ = steam.look_up(pressure, [0, 2], edit values)
+  })
+}
+
+test "a buffer of the wrong size panics" {
+  steam = table_a()
+  excess = each(-1, 1)
+  expect_panic(() => {
+    var values = List.filled(2 + excess, 0.0)
+    _ = steam.look_up(99.0, [0, 1], edit values)
+  })
+}

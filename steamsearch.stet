@@ -7,6 +7,7 @@ pub module
 must not panic
 
 import ./eytzinger { Passed, Shape, last_left_turn, last_right_turn, root }
+import ./interpolation { blend, share_of }
 
 part properties, proofs/steamsearch
 
