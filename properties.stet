@@ -2,6 +2,9 @@
 
 part of steamsearch
 
+// How many pressures ahead a batch fetches its rows, so that their waits for memory overlap.
+const rows_ahead = 16
+
 // Keys, and columns that have a value for each key. It takes 16 bytes for each key, and 8 for each
 // value.
 pub type PropertyTable {
@@ -12,6 +15,10 @@ pub type PropertyTable {
   // by side, where the search's own copies of those keys are far apart.
   rows: List<F64>,
 } where width >= 1 and rows.size == search.size() * width
+
+// A location for each pressure, and the listed columns' values for each in turn. With n columns
+// listed, pressure i's values start at `values[i * n]`.
+pub data Readings { locations: List<Location>, values: List<F64> }
 
 // Why a property table was refused. It names the first fault, and keys come before columns.
 pub type BadTable =
@@ -55,7 +62,7 @@ fn check_columns(columns: [List<F64>], size: Size) fails BadTable {
 }
 
 fn interleave(keys: [F64], columns: [List<F64>]) -> List<F64> {
-  require every values in columns { values.size == keys.size }
+  proved require every values in columns { values.size == keys.size }
   claim result.size == keys.size * (columns.size + 1)
 
   var rows = blank_rows(keys.size, columns.size + 1)
@@ -111,6 +118,68 @@ pub fn PropertyTable.look_up(self, pressure: F64, columns: [Size], edit values: 
   location = @search.locate(pressure)
   @fill_values(pressure, location, columns, edit values)
   location
+}
+
+// Looks up any number of pressures, in the order given. Thousands of them are shared among the
+// cores. It allocates the two lists that it returns, and nothing for each pressure.
+pub fn PropertyTable.look_up_all(self, pressures: [F64], columns: [Size]) -> Readings {
+  require every column in columns { column < @column_count() }
+
+  // An empty list of values can't be cut into chunks for the cores.
+  if columns.is_empty() {
+    return Readings { locations: @search.locate_all(pressures), values: [] }
+  }
+
+  var locations = List.filled(pressures.size, Location.below)
+  var values = blank_rows(pressures.size, columns.size)
+  if pressures.size < parallel_size {
+    @look_up_into(pressures, columns, edit locations, edit values)
+  } else {
+    parallel.each_index(pressures.size.ceil_div(part_size), part => {
+      @look_up_into(
+        pressures.chunk_up_to(part, part_size),
+        columns,
+        edit locations.chunk_up_to(part, part_size),
+        edit values.chunk_up_to(part, part_size * columns.size),
+      )
+    })
+  }
+
+  Readings { locations, values }
+}
+
+// Sets `locations[i]` to where `pressures[i]` falls, and `values[i * columns.size + j]` to the
+// value of `columns[j]` there, so that a caller can reuse its buffers. It stays on the caller's
+// thread.
+pub fn PropertyTable.look_up_into(
+  self,
+  pressures: [F64],
+  columns: [Size],
+  edit locations: [Location],
+  edit values: [F64],
+) {
+  require every column in columns { column < @column_count() }
+  require locations.size == pressures.size, values.size == pressures.size * columns.size
+  claim never allocates
+
+  @search.locate_into(pressures, edit locations)
+  for i, pressure in pressures {
+    if locations.get(i + rows_ahead) is some(later) { @prefetch_rows(later, columns) }
+    @fill_values(pressure, locations[i], columns, edit values.chunk(i, columns.size))
+  }
+}
+
+// Fetches just the listed columns, since a wide table's rows take many cache lines.
+inline fn PropertyTable.prefetch_rows(self, location: Location, columns: [Size]) {
+  if location is :at(position) | :between(position) {
+    start = position * @width
+    @rows.prefetch(start)
+    @rows.prefetch(start + @width)
+    for column in columns {
+      @rows.prefetch(start + 1 + column)
+      @rows.prefetch(start + @width + 1 + column)
+    }
+  }
 }
 
 // Every way of asking gets its values from here, so they all give the same bits.

@@ -1,5 +1,6 @@
 import sim
 import tasks
+import ./proved { binary_search }
 
 const keys_a = [100.0, 200.0, 600.0, 1000.0]
 const columns_a: List<List<F64>> = [[100.0, 120.0, 160.0, 180.0], [1.75, 0.875, 0.375, 0.125]]
@@ -70,13 +71,22 @@ test "reading outside a property table panics, and doesn't give the next row's n
 
 fn bits(values: [F64]) -> List<u64> { values.map(value => value.bits()) }
 
-// Returns the locations, and each pressure's values in turn. The buffer starts with old numbers.
+// Asks in all three ways, which have to give the same bits. The buffers start with old answers.
 fn ask(steam: PropertyTable, pressures: [F64], columns: [Size]) -> (List<Location>, List<F64>) {
-  var locations = List<Location>(), values = List.filled(pressures.size * columns.size, 7.0)
+  readings = steam.look_up_all(pressures, columns)
+
+  var locations = List.filled(pressures.size, Location.at(7))
+  var values = List.filled(pressures.size * columns.size, 7.0)
+  steam.look_up_into(pressures, columns, edit locations, edit values)
+  expect locations == readings.locations
+  expect bits(values) == bits(readings.values)
+
+  values.fill(7.0)
   for i, pressure in pressures {
-    locations.push(steam.look_up(pressure, columns, edit values.chunk(i, columns.size)))
+    expect steam.look_up(pressure, columns, edit values.chunk(i, columns.size)) == locations[i]
   }
 
+  expect bits(values) == bits(readings.values)
   (locations, values)
 }
 
@@ -126,9 +136,88 @@ test "a property table of one key, or of none" {
   expect bits(empty.1) == bits([nan])
 }
 
-test "a column that doesn't exist panics, even out of range" {
+test "reused buffers keep none of their old answers" {
+  steam = table_a()
+  var locations = [Location.below; 5], values = [0.0; 10]
+  steam.look_up_into([300.0, 100.0, 150.0, 1000.0, 900.0], [0, 1], edit locations, edit values)
+  steam.look_up_into([99.0, 1001.0, nan, 200.0, infinity], [0, 1], edit locations, edit values)
+  expect locations == [:below, :above, :not_a_number, :at(1), :above]
+  expect bits(values) == bits([nan, nan, nan, nan, nan, nan, 120.0, 0.875, nan, nan])
+}
+
+// The model reads the caller's own lists. interpolation.tests checks the line itself.
+fn expect_model(keys: [F64], stored: [List<F64>], pressures: [F64], columns: [Size]) {
+  (locations, values) = ask(PropertyTable(keys, stored), pressures, columns)
+  expect locations == Table(keys).locate_all(pressures)
+  expected = pressures.flat_map(pressure => columns.map(column => {
+    entries = stored[column]
+    match binary_search(keys, pressure) {
+      :at(i) => entries[i]
+      :between(i) => blend(entries[i], entries[i + 1], share_of(keys[i], keys[i + 1], pressure))
+      else => nan
+    }
+  }))
+
+  expect bits(values) == bits(expected)
+}
+
+test "values agree with the model, at and beside every key of small tables of any width" {
+  keys = uneven_keys(each(0..=17))
+  count = each(1, 2, 4, 20)
+  expect_model(keys, uneven_columns(count, keys.size), shuffled(probes(keys)), [
+    count - 1,
+    0,
+    count / 2,
+  ])
+}
+
+test "values agree with the model for any number of pressures, on one core or several" {
+  keys = uneven_keys(75)
+  count =
+    each(1, rows_ahead, batch_width, parallel_size, parallel_size + part_size) + each(-1, 0, 1)
+  columns: List<Size> = [2, 0, 2, 3, 1]
+  expect_model(
+    keys,
+    uneven_columns(4, 75),
+    shuffled(probes(keys).repeat(30))[..count],
+    columns[..each(0, 1, 5)],
+  )
+}
+
+test "values agree with the model on any floats" (entries: List<(F64, F64)>, others: List<F64>) {
+  finite = entries.filter(((key, value)) => key.is_finite() and value.is_finite())
+  keys = increasing(finite.map(entry => entry.0))
+  column = finite[..keys.size].map(entry => entry.1)
+  expect_model(keys, [column, keys], others + probes(keys), [1, 0])
+}
+
+test "look_up_all allocates its two lists and nothing else, on one core or several" {
+  steam = table_a()
+  count = each(0, 1, batch_width + 1, parallel_size - 1, parallel_size, 2 * parallel_size + 1)
+  pressures = probes(keys_a).repeat(500)[..count]
+  var readings = Readings { locations: [], values: [] }
+  by_call = sim.bytes_allocated(() => { readings = steam.look_up_all(pressures, [1, 0, 1]) })
+  by_lists = sim.bytes_allocated(() => {
+    readings = Readings {
+      locations: List.filled(count, Location.below),
+      values: List.filled(3 * count, 0.0),
+    }
+  })
+
+  expect by_call == by_lists
+  expect by_lists >= 8 * readings.values.size
+}
+
+test "a column that doesn't exist panics, even out of range or with no pressures" {
   steam = table_a()
   pressure = each(400.0, 99.0)
+  pressures = List.filled(each(0, 1, parallel_size), pressure)
+  expect_panic(() => { _ = steam.look_up_all(pressures, [0, 2]) })
+  expect_panic(() => {
+    var readings = steam.look_up_all(pressures, [0, 1])
+    steam.look_up_into(pressures, [0, 2], edit readings.locations, edit readings.values)
+  })
+
   expect_panic(() => {
     var values = [0.0; 2]
     _ = steam.look_up(pressure, [0, 2], edit values)
@@ -141,5 +230,12 @@ test "a buffer of the wrong size panics" {
   expect_panic(() => {
     var values = List.filled(2 + excess, 0.0)
     _ = steam.look_up(99.0, [0, 1], edit values)
+  })
+
+  (location_count, value_count) = each((3 + excess, 6), (3, 6 + excess))
+  expect_panic(() => {
+    var locations = List.filled(location_count, Location.below)
+    var values = List.filled(value_count, 0.0)
+    steam.look_up_into([99.0, 100.0, 400.0], [0, 1], edit locations, edit values)
   })
 }

@@ -6,6 +6,7 @@ pub module
 // No call that keeps its `require` can panic.
 must not panic
 
+import parallel
 import ./eytzinger { Passed, Shape, last_left_turn, last_right_turn, root }
 import ./interpolation { blend, share_of }
 
