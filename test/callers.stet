@@ -1,7 +1,7 @@
 // Has several callers search one table at once, each with enough pressures to want every core. It's
 // a script because `stet test` starts no threads.
 import parallel
-import steamsearch { Location, Table }
+import steamsearch { Location, PropertyTable, Table }
 
 const table_size = 50_000
 const callers = 8
@@ -9,10 +9,17 @@ const callers = 8
 data WrongAnswers { caller: Int }
 
 fn main() {
-  steam = Table(List.filled_by(table_size, i => F64(i * i)))
+  keys = List.filled_by(table_size, i => F64(i * i))
+  steam = Table(keys)
+  properties = PropertyTable(keys, [List.filled_by(table_size, i => F64(i))])
   parallel.each_index(callers, caller => {
     entries = List<Size>.filled_by(100_000 + caller, i => (i * 7919 + caller) % (table_size - 1))
     locations = steam.locate_all(entries.map(i => F64(i * i) + 0.5))
     if locations != entries.map(i => Location.between(i)) { fail WrongAnswers { caller } }
+
+    halfway = properties.look_up_all(entries.map(i => F64(i * i + i) + 0.5), [0])
+    if halfway.locations != locations or halfway.values != entries.map(i => F64(i) + 0.5) {
+      fail WrongAnswers { caller }
+    }
   })
 }
