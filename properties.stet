@@ -15,6 +15,9 @@ pub type PropertyTable {
   // by side, where the search's own copies of those keys are far apart.
   rows: List<F64>,
 } where width >= 1 and rows.size == search.size() * width
+  claim every position in 0..@search.size() {
+    identical(@rows[position * @width], @search.key(position))
+  }
 
 // A location for each pressure, and the listed columns' values for each in turn. With n columns
 // listed, pressure i's values start at `values[i * n]`.
@@ -41,6 +44,23 @@ BadTable is Shown {
 // Copies the keys and the columns into a table, in linear time. The keys have to be finite and
 // strictly increasing, and each column needs a finite value for each of them.
 pub fn PropertyTable.new(keys: [F64], columns: [List<F64>]) -> PropertyTable fails BadTable {
+  claim terminates
+  claim succeeds == (are_good_keys(keys) and are_good_columns(columns, keys.size))
+  claim if fails refusal { is_first_table_fault(keys, columns, refusal) }
+  claim if succeeds {
+    result.size() == keys.size and result.column_count() == columns.size
+  }
+
+  claim if succeeds {
+    every position, key in keys { identical(result.key(position), key) }
+  }
+
+  claim if succeeds {
+    every column, values in columns {
+      every position, value in values { identical(result.value(column, position), value) }
+    }
+  }
+
   // An infinite key that's also out of order is refused for its order. Later keys don't matter.
   if keys.find_where(key => not key.is_finite()) is some(position) {
     check_keys(keys[..position + 1]) catch fault { fail :bad_key(fault) }
@@ -53,6 +73,9 @@ pub fn PropertyTable.new(keys: [F64], columns: [List<F64>]) -> PropertyTable fai
 }
 
 fn check_columns(columns: [List<F64>], size: Size) fails BadTable {
+  claim succeeds == are_good_columns(columns, size)
+  claim if fails refusal { is_first_column_fault(columns, size, refusal) }
+
   for column, values in columns {
     if values.size != size { fail :wrong_length(column, values.size) }
     if values.find_where(value => not value.is_finite()) is some(position) {
@@ -64,9 +87,12 @@ fn check_columns(columns: [List<F64>], size: Size) fails BadTable {
 fn interleave(keys: [F64], columns: [List<F64>]) -> List<F64> {
   proved require every values in columns { values.size == keys.size }
   claim result.size == keys.size * (columns.size + 1)
+  claim are_rows_copied(keys, columns, result, keys.size)
 
   var rows = blank_rows(keys.size, columns.size + 1)
   for position, key in keys {
+    invariant are_rows_copied(keys, columns, rows, position)
+
     edit row = rows.chunk(position, columns.size + 1)
     row[0] = key
     for column, values in columns { row[1 + column] = values[position] }
@@ -114,6 +140,8 @@ pub fn PropertyTable.look_up(self, pressure: F64, columns: [Size], edit values: 
   require every column in columns { column < @column_count() }
   require values.size == columns.size
   claim never allocates
+  claim terminates
+  claim @is_reading(pressure, columns, result, values)
 
   location = @search.locate(pressure)
   @fill_values(pressure, location, columns, edit values)
@@ -124,6 +152,8 @@ pub fn PropertyTable.look_up(self, pressure: F64, columns: [Size], edit values: 
 // cores. It allocates the two lists that it returns, and nothing for each pressure.
 pub fn PropertyTable.look_up_all(self, pressures: [F64], columns: [Size]) -> Readings {
   require every column in columns { column < @column_count() }
+  claim terminates
+  claim @are_readings(pressures, columns, result.locations, result.values)
 
   // An empty list of values can't be cut into chunks for the cores.
   if columns.is_empty() {
@@ -161,6 +191,8 @@ pub fn PropertyTable.look_up_into(
   require every column in columns { column < @column_count() }
   require locations.size == pressures.size, values.size == pressures.size * columns.size
   claim never allocates
+  claim terminates
+  claim @are_readings(pressures, columns, locations, values)
 
   @search.locate_into(pressures, edit locations)
   for i, pressure in pressures {
@@ -193,6 +225,7 @@ inline fn PropertyTable.fill_values(
   require values.size == columns.size
   proved require every column in columns { column < @column_count() }
   proved require @search.is_located(pressure, location)
+  claim @is_reading(pressure, columns, location, values)
 
   match location {
     :at(position) => {
@@ -206,5 +239,101 @@ inline fn PropertyTable.fill_values(
       for j, column in columns { values[j] = blend(low[1 + column], high[1 + column], share) }
     }
     :below | :above | :not_a_number => values.fill(F64.nan())
+  }
+}
+
+spec fn are_finite(numbers: [F64]) -> Bool {
+  every number in numbers { number.is_finite() }
+}
+
+spec fn are_good_keys(keys: [F64]) -> Bool { is_strictly_increasing(keys) and are_finite(keys) }
+
+spec fn are_good_columns(columns: [List<F64>], size: Int) -> Bool {
+  every values in columns { values.size == size and are_finite(values) }
+}
+
+// What each refusal means. All that comes before the fault that it names is good.
+spec fn is_first_table_fault(keys: [F64], columns: [List<F64>], refusal: BadTable) -> Bool {
+  match refusal {
+    :bad_key(fault) => {
+      at = match fault {
+        :not_a_number(position) | :not_increasing(position) => position
+      }
+
+      is_first_fault(keys, fault) and are_finite(keys[..at])
+    }
+    :infinite_key(at) => at < keys.size
+      and are_finite(keys[..at])
+      and is_strictly_increasing(keys[..at + 1])
+      and not keys[at].is_finite()
+    :wrong_length(_, _) | :not_finite(_, _) =>
+      are_good_keys(keys) and is_first_column_fault(columns, keys.size, refusal)
+  }
+}
+
+spec fn is_first_column_fault(columns: [List<F64>], size: Int, refusal: BadTable) -> Bool {
+  match refusal {
+    :wrong_length(column, length) => column < columns.size
+      and are_good_columns(columns[..column], size)
+      and length == columns[column].size
+      and length != size
+    :not_finite(column, at) => column < columns.size
+      and are_good_columns(columns[..column], size)
+      and columns[column].size == size
+      and at < size
+      and are_finite(columns[column][..at])
+      and not columns[column][at].is_finite()
+    :bad_key(_) | :infinite_key(_) => false
+  }
+}
+
+// What a column gives for a pressure at this location.
+spec fn PropertyTable.value_at(self, pressure: F64, location: Location, column: Size) -> F64 {
+  require column < @column_count(), @search.is_located(pressure, location)
+
+  match location {
+    :at(position) => @value(column, position)
+    :between(low) => {
+      share = share_of(@key(low), @key(low + 1), pressure)
+      blend(@value(column, low), @value(column, low + 1), share)
+    }
+    :below | :above | :not_a_number => F64.nan()
+  }
+}
+
+spec fn PropertyTable.is_reading(
+  self,
+  pressure: F64,
+  columns: [Size],
+  location: Location,
+  values: [F64],
+) -> Bool {
+  @search.is_located(pressure, location)
+    and values.size == columns.size
+    and every j, column in columns {
+      column < @column_count() and identical(values[j], @value_at(pressure, location, column))
+    }
+}
+
+spec fn PropertyTable.are_readings(
+  self,
+  pressures: [F64],
+  columns: [Size],
+  locations: [Location],
+  values: [F64],
+) -> Bool {
+  locations.size == pressures.size
+    and values.size == pressures.size * columns.size
+    and every i, pressure in pressures {
+      @is_reading(pressure, columns, locations[i], values[i * columns.size..(i + 1) * columns.size])
+    }
+}
+
+spec fn are_rows_copied(keys: [F64], columns: [List<F64>], rows: [F64], count: Int) -> Bool {
+  width = columns.size + 1
+  count <= keys.size and rows.size == keys.size * width and every position in 0..count {
+    identical(rows[position * width], keys[position]) and every column, values in columns {
+      position < values.size and identical(rows[position * width + 1 + column], values[position])
+    }
   }
 }
