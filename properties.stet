@@ -143,6 +143,10 @@ pub fn PropertyTable.look_up(self, pressure: F64, columns: [Size], edit values: 
   claim terminates
   claim @is_reading(pressure, columns, result, values)
 
+  // As on `Table.locate`, these are spelled out to prove a caller's guards.
+  claim if result is :at(position) { position < @size() }
+  claim if result is :between(low) { low + 1 < @size() }
+
   location = @search.locate(pressure)
   @fill_values(pressure, location, columns, edit values)
   location

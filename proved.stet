@@ -4,7 +4,10 @@
 //
 // The package's `must not panic` takes each public `require` for granted. Here, `never panics`
 // rules out one that a caller with any keys and any pressures wouldn't meet.
-import ./steamsearch { BadKey, Location, Table }
+import ./interpolation
+import ./steamsearch { BadKey, BadTable, Location, PropertyTable, Readings, Table }
+
+part proved_properties
 
 pub fn ask_singly(keys: [F64], pressure: F64) -> Location fails BadKey {
   claim never panics

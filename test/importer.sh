@@ -62,3 +62,24 @@ fn sample(kilopascals: [F64], celsius: [F64], pressures: [F64]) -> F64 {
 fn main() { _ = sample([1.0, 10.0], [7.0, 45.8], [1.0, 5.0]) }
 END
 stet prove
+
+# A property table's caller can prove that it keeps the calls' requirements, and index their values.
+cat > src/main.stet <<'END'
+import local/steamsearch { PropertyTable }
+
+fn sample(kilopascals: [F64], celsius: List<F64>, pressure: F64) -> F64 {
+  claim never panics
+
+  steam = PropertyTable(kilopascals, [celsius])
+  var readings = steam.look_up_all([pressure, 1.0], [0])
+  steam.look_up_into([1.0, pressure], [0], edit readings.locations, edit readings.values)
+  if steam.look_up(pressure, [0], edit readings.values[..1]) is :between(i) {
+    return steam.value(0, i + 1)
+  }
+
+  readings.values[1]
+}
+
+fn main() { _ = sample([1.0, 10.0], [7.0, 45.8], 5.0) }
+END
+stet prove
