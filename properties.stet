@@ -91,6 +91,7 @@ fn interleave(keys: [F64], columns: [List<F64>]) -> List<F64> {
 
   var rows = blank_rows(keys.size, columns.size + 1)
   for position, key in keys {
+    // Writing a row leaves the earlier ones as they were.
     invariant are_rows_copied(keys, columns, rows, position)
 
     edit row = rows.chunk(position, columns.size + 1)

@@ -64,13 +64,7 @@ proof fn halves_have_a_gap(low: F64, high: F64) {
 
   if overflows {
     prove low < 0.0 < high
-    prove low <= -1.0 or high >= 1.0
     half_gap_widens(low, high, F64.min_value(), F64.max_value())
-    if low <= -1.0 {
-      half_gap_widens(-1.0, 0.0, low, high)
-    } else {
-      half_gap_widens(0.0, 1.0, low, high)
-    }
   }
 }
 
