@@ -1,6 +1,6 @@
 # steamsearch
 
-A Stet package that finds the table entries on either side of each pressure, and stays quick on tables that are too large for the cache. It stores the keys in Eytzinger order, descends without branching on them, and takes 64 searches down a level at a time so that their waits for memory overlap. A large `locate_all` is shared among the cores.
+A Stet package that finds the table entries on either side of each pressure, and stays quick on tables that are too large for the cache. It stores the keys in Eytzinger order, descends without branching on them, and takes 64 searches down a level at a time so that their waits for memory overlap. A large `locate_all` is shared among the cores. A property table also gives the temperature, volume or any other column's value at each pressure.
 
 Add it to your program with `stet add PATH/TO/THIS/FOLDER local/steamsearch`, and then:
 
@@ -30,7 +30,40 @@ That prints `between entries 2 and 3`, `exactly entry 1` and `out of range`. Pos
 | `locate(pressure)` | Locates one pressure, with no allocation. |
 | `size()`, `key(position)` | Read the keys back, so that you needn't keep the originals. `key` panics past the end. |
 
-demo/main.stet interpolates boiling points in a short steam table:
+## Property tables
+A `PropertyTable` has keys and any number of columns, numbered from 0. Each call lists the columns that it wants, in any order, with repeats, or none.
+
+```stet
+import local/steamsearch { PropertyTable }
+
+fn main() {
+  celsius = [100.0, 120.0, 160.0, 180.0]
+  volumes = [1.75, 0.875, 0.375, 0.125]
+  steam = PropertyTable([100.0, 200.0, 600.0, 1000.0], [celsius, volumes])
+  readings = steam.look_up_all([300.0, 100.0, 99.0], [0, 1])
+  for i, location in readings.locations {
+    Console.print("{location}: {readings.values.chunk(i, 2)}")
+  }
+}
+```
+
+That prints `between(1): [130, 0.75]`, `at(0): [100, 1.75]` and `below: [NaN, NaN]`.
+- A hit gives the stored value, bit for bit.
+- Between two keys, the value is on the straight line between their entries, and never outside them. It may be off by 1e-14 times the larger of their magnitudes, or by 1e-300 if that's more.
+- Out of range, or for a NaN pressure, every value is NaN.
+
+| Call | What it does |
+|-|-|
+| `PropertyTable(keys, columns)` | Copies them into a table, at 16 bytes for each key and 8 for each value. It fails with a `BadTable` that names the first fault: a key that's NaN, out of order, repeated or infinite, and then for each column a wrong length, or a value that's NaN or infinite. |
+| `look_up_all(pressures, columns)` | Returns `Readings`, where `locations[i]` is where `pressures[i]` falls, and `values[i * columns.size + j]` is the value of `columns[j]` there. It allocates those two lists, and uses the cores as `locate_all` does. |
+| `look_up_into(pressures, columns, edit locations, edit values)` | The same, into your own buffers, with no allocation and on your own thread. Their sizes have to be `pressures.size` and `pressures.size * columns.size`. |
+| `look_up(pressure, columns, edit values)` | Returns one pressure's `Location`, and puts its `columns.size` values in your buffer, with no allocation and on your own thread. |
+| `size()`, `column_count()`, `key(position)`, `value(column, position)` | Read the table back. `key` and `value` panic outside it. |
+
+A lookup panics if you list a column that doesn't exist, or give it a buffer of the wrong size.
+
+## The demonstration
+demo/main.stet interpolates boiling points in a short steam table, and then gets volumes and enthalpies from a property table:
 
     stet build demo/main.stet -o tmp/demo && tmp/demo
 
@@ -58,10 +91,18 @@ The other times ten million random lookups in a made-up table of each size that 
 | 10,000,000 | 0.03 s | 0.1 s | 1.3 s | 2.7 s |
 | 100,000,000 | 0.3 s | 0.13 s | 2.0 s | 4.5 s |
 
-A program that calls `locate_all` links the runtime for threads, which adds about 1 MB to it.
+bench/properties.stet asks for four columns at ten million scattered pressures, in ten million keys:
+
+    stet build bench/properties.stet -o tmp/properties && tmp/properties
+
+| `PropertyTable(keys, columns)` | `look_up_all` | `look_up_into` | `look_up` | The search alone, by `locate_into` |
+|-:|-:|-:|-:|-:|
+| 0.2 s | 0.2 s | 0.65 s | 3 s | 0.45 s |
+
+A program that calls `locate_all` or `look_up_all` links the runtime for threads, which adds about 1 MB to it.
 
 ## What's proved, and what's tested
-Proved, for any keys and any pressures:
+Proved of plain tables, for any keys and any pressures:
 - `locate`, `locate_all` and `locate_into` give just the answers that an ordinary binary search of your keys gives, one for each pressure and in the order asked. So a pressure that equals a key is a hit on that key, and one beyond either end is out of range. proved.stet says this from your keys to the answers, without the package's helpers.
 - A table is refused exactly when its keys aren't strictly increasing or one is NaN. A refusal names the first key at fault, and gives the right reason.
 - An accepted table has as many keys as it was given, and `key` gives each one back.
@@ -69,16 +110,26 @@ Proved, for any keys and any pressures:
 - Building a table ends, and so does every lookup.
 - `locate` and `locate_into` never allocate. The compiler checks that for this package's native build, and not for JavaScript.
 
+Proved of property tables, for any keys, columns and pressures. proved_properties.stet says the first four from your keys and columns to the values:
+- All three lookups locate each pressure as that same binary search does, and so as a plain table does.
+- Each listed column gets a value, in the order listed. A hit gives exactly the stored value, a value between two keys is never outside their entries' values, and a pressure that's out of range or NaN gets NaN.
+- Where a column rises from one entry to the next, a higher pressure there never gets a lower value. Where it falls, never a higher one.
+- All three lookups give the same value for a pressure and a column, whatever else is asked with them. A number has the same bits, but the proof doesn't tell one NaN from another.
+- A table is refused exactly when it has one of the faults above, and the refusal names the first. An accepted table gives back its sizes, keys and values.
+- Building and every lookup end, and no call panics but as said above.
+- `look_up` and `look_up_into` never allocate, in the native build.
+
 Where the proofs stop:
 - They take it that Stet's parallel loop gives a plain loop's result, and they don't cover running out of memory.
-- They don't cover starting the threads. If `STET_CORES` is set to something that isn't a whole number, Stet's runtime ends the program at its first `locate_all` of 4,096 pressures or more.
-- Your own program can prove that an answer indexes another column, by `claim never panics` on the function that does so. Under `must not panic`, that's only proved for `locate`, and you have to test the positions from `locate_all` and `locate_into` yourself. test/importer.sh shows both.
+- They don't cover starting the threads. If `STET_CORES` is set to something that isn't a whole number, Stet's runtime ends the program at its first `locate_all` or `look_up_all` of 4,096 pressures or more.
+- Your own program can prove that an answer indexes another column, by `claim never panics` on the function that does so. Under `must not panic`, that's only proved for a lone lookup, and you have to test a batch's positions yourself. test/importer.sh shows both for a plain table.
 
 Only tested:
-- That `locate_all` allocates its list and nothing for each pressure. The test counts every byte that a call asks for, on both sides of 4,096 pressures. It doesn't start real threads, so it leaves out their memory.
-- That a table takes 8 bytes for each key, and that `key` and `locate_into` do panic when they're misused.
-- The speed. test/full_size.sh fails if `locate_all` takes ten seconds over ten million lookups in ten million keys, and test/simulator.sh fails unless its large calls are 1.5 times as fast as `locate` on one core. Nothing fails on a smaller slowdown, such as a lost prefetch.
-- The optimized code, on several threads. test/full_size.sh compares its answers with binary search, test/simulator.sh checks each of the simulator's hundred million, and test/optimized.sh gives it the tests' odd floats and small tables.
+- How close a value is to the straight line. interpolation.tests holds it to the allowed error by exact arithmetic, on generated floats and on the closest and hugest keys and values.
+- That `locate_all` and `look_up_all` allocate their lists and nothing for each pressure. The test counts every byte that a call asks for, on both sides of 4,096 pressures. It doesn't start real threads, so it leaves out their memory.
+- The memory that each kind of table takes, and that the calls do panic when they're misused.
+- The speed. test/full_size.sh fails if `locate_all` takes ten seconds over ten million lookups in ten million keys, and test/simulator.sh fails unless its large calls are 1.5 times as fast as `locate` on one core. test/properties.sh gives `look_up_all` and `look_up_into` the same ten seconds, for four columns. Nothing fails on a smaller slowdown, such as a lost prefetch.
+- The optimized code, on several threads. test/full_size.sh compares its answers with binary search, test/simulator.sh checks each of the simulator's hundred million, test/properties.sh checks each value on one core and on four, and test/optimized.sh gives it the tests' odd floats and small tables.
 - Several callers searching one table at once, in test/callers.stet.
 - The wording of a refusal's message.
 
