@@ -122,7 +122,8 @@ Proved of property tables, for any keys, columns and pressures. proved_propertie
 Where the proofs stop:
 - They take it that Stet's parallel loop gives a plain loop's result, and they don't cover running out of memory.
 - They don't cover starting the threads. If `STET_CORES` is set to something that isn't a whole number, Stet's runtime ends the program at its first `locate_all` or `look_up_all` of 4,096 pressures or more.
-- Your own program can prove that an answer indexes another column, by `claim never panics` on the function that does so. Under `must not panic`, that's only proved for a lone lookup, and you have to test a batch's positions yourself. test/importer.sh shows both for a plain table.
+- Your own program can prove that an answer indexes another column, by `claim never panics` on the function that does so. Under `must not panic`, that's only proved for a lone lookup, and you have to test a batch's positions yourself. test/importer.sh shows both.
+- Stet doesn't accept a call of `look_up_all` or `look_up_into` under your program's `must not panic`, though it proves them here. Put `claim never panics` on their caller instead.
 
 Only tested:
 - How close a value is to the straight line. interpolation.tests holds it to the allowed error by exact arithmetic, on generated floats and on the closest and hugest keys and values.

@@ -76,6 +76,11 @@ fn check_columns(columns: [List<F64>], size: Size) fails BadTable {
   claim succeeds == are_good_columns(columns, size)
   claim if fails refusal { is_first_column_fault(columns, size, refusal) }
 
+  // Spelled out, this proves `interleave`'s guards in a user's program too.
+  claim if succeeds {
+    every values in columns { values.size == size }
+  }
+
   for column, values in columns {
     if values.size != size { fail :wrong_length(column, values.size) }
     if values.find_where(value => not value.is_finite()) is some(position) {
@@ -85,7 +90,7 @@ fn check_columns(columns: [List<F64>], size: Size) fails BadTable {
 }
 
 fn interleave(keys: [F64], columns: [List<F64>]) -> List<F64> {
-  proved require every values in columns { values.size == keys.size }
+  require every values in columns { values.size == keys.size }
   claim result.size == keys.size * (columns.size + 1)
   claim are_rows_copied(keys, columns, result, keys.size)
 

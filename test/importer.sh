@@ -83,3 +83,21 @@ fn sample(kilopascals: [F64], celsius: List<F64>, pressure: F64) -> F64 {
 fn main() { _ = sample([1.0, 10.0], [7.0, 45.8], 5.0) }
 END
 stet prove
+
+# Under `must not panic`, it can build a table and make a lone lookup. Stet doesn't accept the batch
+# calls there, since what's proved of a batch's positions doesn't reach an imported package's guards.
+cat > src/main.stet <<'END'
+must not panic
+
+import local/steamsearch { PropertyTable }
+
+fn sample(keys: [F64], celsius: List<F64>, pressure: F64) -> F64 {
+  steam = PropertyTable(keys, [celsius])
+  var values = [0.0]
+  if steam.look_up(pressure, [0], edit values) is :between(i) { return keys[i + 1] }
+  values[0]
+}
+
+fn main() { _ = sample([1.0, 10.0], [7.0, 45.8], 5.0) }
+END
+stet prove
