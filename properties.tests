@@ -2,7 +2,6 @@ import sim
 import tasks
 import ./proved { binary_search }
 
-const keys_a = [100.0, 200.0, 600.0, 1000.0]
 const columns_a: List<List<F64>> = [[100.0, 120.0, 160.0, 180.0], [1.75, 0.875, 0.375, 0.125]]
 
 fn table_a() -> PropertyTable { PropertyTable(keys_a, columns_a) }
@@ -68,8 +67,6 @@ test "reading outside a property table panics, and doesn't give the next row's n
   expect_panic(() => { _ = steam.value(0, 4) })
   expect_panic(() => { _ = steam.value(2, 0) })
 }
-
-fn bits(values: [F64]) -> List<u64> { values.map(value => value.bits()) }
 
 // Asks in all three ways, which have to give the same bits. The buffers start with old answers.
 fn ask(steam: PropertyTable, pressures: [F64], columns: [Size]) -> (List<Location>, List<F64>) {

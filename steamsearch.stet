@@ -54,6 +54,18 @@ BadKey is Shown {
   }
 }
 
+// Why a unit was refused. If both numbers are at fault, it names the factor.
+pub type BadUnit = bad_factor | bad_offset
+
+BadUnit is Shown {
+  fn text(self) -> Text {
+    match self {
+      :bad_factor => "the factor has to be finite and greater than zero"
+      :bad_offset => "the offset has to be finite"
+    }
+  }
+}
+
 // Copies the keys into a table, in linear time. They have to be strictly increasing.
 pub fn Table.new(keys: [F64]) -> Table fails BadKey {
   claim terminates
@@ -112,6 +124,20 @@ pub fn Table.key(self, position: Size) -> F64 {
   require position < @size()
 
   @slots[@shape().slot_of(position)]
+}
+
+// Returns a new table whose keys are `key * factor + offset`, in linear time. Rounding or overflow
+// can make two of them equal, and then they're refused as they would be by `Table.new`.
+pub fn Table.converted(self, factor: F64, offset: F64) -> Table fails BadUnit | BadKey {
+  Table(@converted_keys(factor, offset))
+}
+
+fn Table.converted_keys(self, factor: F64, offset: F64) -> List<F64> fails BadUnit {
+  if not (factor.is_finite() and factor > 0.0) { fail :bad_factor }
+  if not offset.is_finite() { fail :bad_offset }
+
+  // This has to round twice, as callers do with their pressures. `mul_add` would only round once.
+  List.filled_by(@size(), position => @key(position) * factor + offset)
 }
 
 // Locates one pressure. For many, `locate_all` and `locate_into` are several times faster.
