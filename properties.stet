@@ -61,15 +61,19 @@ pub fn PropertyTable.new(keys: [F64], columns: [List<F64>]) -> PropertyTable fai
     }
   }
 
+  search = finite_table(keys)
+  check_columns(columns, keys.size)
+  PropertyTable { search, width: columns.size + 1, rows: interleave(keys, columns) }
+}
+
+fn finite_table(keys: [F64]) -> Table fails BadTable {
   // An infinite key that's also out of order is refused for its order. Later keys don't matter.
   if keys.find_where(key => not key.is_finite()) is some(position) {
     check_keys(keys[..position + 1]) catch fault { fail :bad_key(fault) }
     fail :infinite_key(position)
   }
 
-  search = Table(keys) catch fault { fail :bad_key(fault) }
-  check_columns(columns, keys.size)
-  PropertyTable { search, width: columns.size + 1, rows: interleave(keys, columns) }
+  Table(keys) catch fault { fail :bad_key(fault) }
 }
 
 fn check_columns(columns: [List<F64>], size: Size) fails BadTable {
@@ -138,6 +142,17 @@ inline fn PropertyTable.row(self, position: Size) -> [F64] {
   require position < @size()
 
   @rows.chunk(position, @width)
+}
+
+// Returns a new table with the same columns, whose keys are `key * factor + offset`, in linear
+// time. Keys that become equal or infinite are refused, as they would be by `PropertyTable.new`.
+pub fn PropertyTable.converted(self, factor: F64, offset: F64) -> PropertyTable
+    fails BadUnit | BadTable {
+  keys = @search.converted_keys(factor, offset)
+  search = finite_table(keys)
+  var rows = copy @rows
+  for position, key in keys { rows.chunk(position, @width)[0] = key }
+  PropertyTable { search, width: @width, rows }
 }
 
 // Locates one pressure, and sets `values[j]` to the value of `columns[j]` there. Out of range, or
