@@ -1,5 +1,6 @@
 // Times ten million scattered lookups of four columns in ten million keys, in each way of asking.
-// It fails on any wrong answer, and unless all three ways give the same bits.
+// Then it converts the table, and asks again in the new unit. It fails on any wrong answer, and
+// unless all three ways give the same bits.
 import random
 import steamsearch { Location, PropertyTable, Readings, Table }
 
@@ -8,6 +9,7 @@ const lookups = 10_000_000
 const columns: List<Size> = [0, 1, 2, 3]
 
 data WrongAnswer { entry: Size }
+data WrongKey { position: Size }
 data Disagreement {}
 
 fn timed<T: Owned, E>(label: Str, work: fn() -> T fails E) -> T fails E {
@@ -36,14 +38,7 @@ fn compare(readings: Readings, locations: [Location], values: [F64]) {
   }
 }
 
-fn main() {
-  var rng = random.new(1)
-  keys = List.filled_by(table_size, i => F64(i * i))
-  stored = columns.map(column => List.filled_by(table_size, i => F64((column + 1) * i)))
-  entries = List<Size>.filled_by(lookups, _ => rng.below(table_size - 1))
-  pressures = entries.map(i => F64(i * i + i) + 0.5)
-
-  steam = timed("PropertyTable.new", () => PropertyTable(keys, stored))
+fn ask(steam: PropertyTable, plain: Table, entries: [Size], pressures: [F64]) {
   readings = timed("look_up_all", () => steam.look_up_all(pressures, columns))
   check(entries, readings)
 
@@ -63,8 +58,30 @@ fn main() {
   compare(readings, locations, values)
 
   // The search alone, for comparison.
-  plain = Table(keys)
   timed("locate_into", () => plain.locate_into(pressures, edit locations))
   compare(readings, locations, values)
+}
+
+fn main() {
+  var rng = random.new(1)
+  keys = List.filled_by(table_size, i => F64(i * i))
+  stored = columns.map(column => List.filled_by(table_size, i => F64((column + 1) * i)))
+  entries = List<Size>.filled_by(lookups, _ => rng.below(table_size - 1))
+  pressures = entries.map(i => F64(i * i + i) + 0.5)
+
+  steam = timed("PropertyTable.new", () => PropertyTable(keys, stored))
+  plain = Table(keys)
+  ask(steam, plain, entries, pressures)
+
+  converted = timed("convert_properties", () => steam.converted(4.0, 1.0))
+  converted_plain = timed("convert_plain", () => plain.converted(4.0, 1.0))
+  for position in 0..table_size {
+    key = F64(4 * position * position + 1)
+    if converted.key(position) != key or converted_plain.key(position) != key {
+      fail WrongKey { position }
+    }
+  }
+
+  ask(converted, converted_plain, entries, entries.map(i => F64(4 * i * i + 4 * i + 3)))
   Console.print("all answers are right")
 }

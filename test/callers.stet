@@ -1,5 +1,5 @@
-// Has several callers search one table at once, each with enough pressures to want every core. It's
-// a script because `stet test` starts no threads.
+// Has several callers search and convert one table at once, each with enough pressures to want
+// every core. It's a script because `stet test` starts no threads.
 import parallel
 import steamsearch { Location, PropertyTable, Table }
 
@@ -19,6 +19,14 @@ fn main() {
 
     halfway = properties.look_up_all(entries.map(i => F64(i * i + i) + 0.5), [0])
     if halfway.locations != locations or halfway.values != entries.map(i => F64(i) + 0.5) {
+      fail WrongAnswers { caller }
+    }
+
+    // Each has a unit of its own.
+    factor = F64(caller + 2)
+    pressures = entries.map(i => (F64(i * i + i) + 0.5) * factor + 1.0)
+    if steam.converted(factor, 1.0).locate_all(pressures) != locations
+        or properties.converted(factor, 1.0).look_up_all(pressures, [0]) != halfway {
       fail WrongAnswers { caller }
     }
   })

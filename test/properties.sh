@@ -12,8 +12,9 @@ for cores in 1 4; do
   cat "$folder/report"
   grep -q 'all answers are right' "$folder/report"
 
-  for call in look_up_all look_up_into; do
-    milliseconds=$(awk -v call="$call" '$1 == call { print $2 }' "$folder/report")
+  # The lookups are timed before and after the conversion, and this takes the slower.
+  for call in look_up_all look_up_into convert_properties convert_plain; do
+    milliseconds=$(awk -v call="$call" '$1 == call { print $2 }' "$folder/report" | sort -n | tail -1)
     test "$milliseconds" -lt 10000
   done
 done
