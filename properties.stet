@@ -67,6 +67,13 @@ pub fn PropertyTable.new(keys: [F64], columns: [List<F64>]) -> PropertyTable fai
 }
 
 fn finite_table(keys: [F64]) -> Table fails BadTable {
+  claim succeeds == are_good_keys(keys)
+  claim if fails refusal { is_first_table_fault(keys, [], refusal) }
+  claim if succeeds { result.size() == keys.size }
+  claim if succeeds {
+    every position, key in keys { identical(result.key(position), key) }
+  }
+
   // An infinite key that's also out of order is refused for its order. Later keys don't matter.
   if keys.find_where(key => not key.is_finite()) is some(position) {
     check_keys(keys[..position + 1]) catch fault { fail :bad_key(fault) }
@@ -148,6 +155,32 @@ inline fn PropertyTable.row(self, position: Size) -> [F64] {
 // time. Keys that become equal or infinite are refused, as they would be by `PropertyTable.new`.
 pub fn PropertyTable.converted(self, factor: F64, offset: F64) -> PropertyTable
     fails BadUnit | BadTable {
+  spec new_keys = @search.keys_in_unit(factor, offset)
+  claim terminates
+  claim succeeds == (is_good_unit(factor, offset) and are_good_keys(new_keys))
+  claim if fails BadUnit(refusal) { is_first_unit_fault(factor, offset, refusal) }
+  claim if fails BadTable(refusal) {
+    is_good_unit(factor, offset) and is_first_table_fault(new_keys, [], refusal)
+  }
+
+  claim if succeeds {
+    result.size() == @size() and result.column_count() == @column_count()
+  }
+
+  claim if succeeds {
+    every position in 0..@size() {
+      identical(result.key(position), @key(position) * factor + offset)
+    }
+  }
+
+  claim if succeeds {
+    every column in 0..@column_count() {
+      every position in 0..@size() {
+        identical(result.value(column, position), @value(column, position))
+      }
+    }
+  }
+
   keys = @search.converted_keys(factor, offset)
   search = finite_table(keys)
   var rows = copy @rows
