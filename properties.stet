@@ -155,7 +155,7 @@ inline fn PropertyTable.row(self, position: Size) -> [F64] {
 // time. Keys that become equal or infinite are refused, as they would be by `PropertyTable.new`.
 pub fn PropertyTable.converted(self, factor: F64, offset: F64) -> PropertyTable
     fails BadUnit | BadTable {
-  spec new_keys = @search.keys_in_unit(factor, offset)
+  spec new_keys = range_list(0, @size()).map(position => @key(position) * factor + offset)
   claim terminates
   claim succeeds == (is_good_unit(factor, offset) and are_good_keys(new_keys))
   claim if fails BadUnit(refusal) { is_first_unit_fault(factor, offset, refusal) }
@@ -182,6 +182,7 @@ pub fn PropertyTable.converted(self, factor: F64, offset: F64) -> PropertyTable
   }
 
   keys = @search.converted_keys(factor, offset)
+  prove identical(keys, new_keys)
   search = finite_table(keys)
   var rows = copy @rows
   for position, key in keys { rows.chunk(position, @width)[0] = key }

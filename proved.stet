@@ -5,7 +5,7 @@
 // The package's `must not panic` takes each public `require` for granted. Here, `never panics`
 // rules out one that a caller with any keys and any pressures wouldn't meet.
 import ./interpolation
-import ./steamsearch { BadKey, BadTable, Location, PropertyTable, Readings, Table }
+import ./steamsearch { BadKey, BadTable, BadUnit, Location, PropertyTable, Readings, Table }
 
 part proved_properties
 
@@ -58,6 +58,34 @@ pub fn ask_into(keys: [F64], pressures: [F64], edit locations: [Location]) fails
   proof only_answers(keys, pressures, locations)
 }
 
+// Converts a table, and then asks the original in the old unit and the new table in the new one.
+pub fn ask_in_both_units(
+  keys: [F64],
+  factor: F64,
+  offset: F64,
+  pressure: F64,
+) -> (Location, Location) fails BadUnit | BadKey {
+  spec new_keys = keys.map(key => key * factor + offset)
+  claim never panics
+  claim terminates
+  claim succeeds == (is_in_order(keys) and is_unit(factor, offset) and is_in_order(new_keys))
+  claim if succeeds { result.0 == binary_search(keys, pressure) }
+  claim if succeeds { fits(new_keys, pressure * factor + offset, result.1) }
+
+  // A pressure that hit a key still hits it.
+  claim if succeeds and result.0 is :at(_) { result.1 == result.0 }
+
+  steam = build(keys)
+  proof neighbors_give_order(new_keys)
+  prove identical(new_keys, range_list(0, steam.size()).map(at => steam.key(at) * factor + offset))
+  converted = steam.converted(factor, offset)
+  location = steam.locate(pressure)
+  new_location = converted.locate(pressure * factor + offset)
+  proof only_answer(keys, pressure, location)
+  proof keeps_hit(keys, factor, offset, pressure, location, new_location)
+  (location, new_location)
+}
+
 inline fn build(keys: [F64]) -> Table fails BadKey {
   proof neighbors_give_order(keys)
   Table(keys)
@@ -92,6 +120,10 @@ spec fn is_in_order(keys: [F64]) -> Bool {
   }
 }
 
+spec fn is_unit(factor: F64, offset: F64) -> Bool {
+  factor.is_finite() and factor > 0.0 and offset.is_finite()
+}
+
 // There's one answer for each pressure, in the order asked, and it's the binary search's.
 spec fn are_searched(keys: [F64], pressures: [F64], locations: [Location]) -> Bool {
   locations.size == pressures.size
@@ -121,6 +153,29 @@ proof fn only_answers(keys: [F64], pressures: [F64], locations: [Location]) {
 
   prove every i, pressure in pressures { locations[i] == binary_search(keys, pressure) } by {
     only_answer(keys, pressure, locations[i])
+  }
+}
+
+proof fn keeps_hit(
+  keys: [F64],
+  factor: F64,
+  offset: F64,
+  pressure: F64,
+  location: Location,
+  new_location: Location,
+) {
+  spec new_keys = keys.map(key => key * factor + offset)
+
+  require fits(keys, pressure, location)
+  require is_in_order(new_keys), fits(new_keys, pressure * factor + offset, new_location)
+
+  claim if location is :at(_) { new_location == location }
+
+  if location is :at(position) {
+    // Equal floats convert to equal floats, even if one is 0.0 and the other is -0.0.
+    prove new_keys[position] == pressure * factor + offset
+    only_answer(new_keys, pressure * factor + offset, location)
+    only_answer(new_keys, pressure * factor + offset, new_location)
   }
 }
 

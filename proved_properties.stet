@@ -122,6 +122,48 @@ pub fn read_in_order(
   (first[0], second[0])
 }
 
+// Converts a table, and then asks the original in the old unit and the new table in the new one.
+pub fn read_in_both_units(
+  keys: [F64],
+  stored: [List<F64>],
+  factor: F64,
+  offset: F64,
+  pressure: F64,
+  columns: [Size],
+  edit values: [F64],
+  edit new_values: [F64],
+) -> (Location, Location) fails BadUnit | BadTable {
+  require every column in columns { column < stored.size }
+  require values.size == columns.size, new_values.size == columns.size
+
+  spec new_keys = keys.map(key => key * factor + offset)
+  claim never panics
+  claim terminates
+  claim succeeds
+    == (is_acceptable(keys, stored) and is_unit(factor, offset) and is_acceptable(new_keys, stored))
+  claim if succeeds { result.0 == binary_search(keys, pressure) }
+  claim if succeeds { fits(new_keys, pressure * factor + offset, result.1) }
+  claim if succeeds { are_allowed(stored, columns, result.0, values) }
+  claim if succeeds { are_allowed(stored, columns, result.1, new_values) }
+
+  // A pressure that hit a key still hits it, and so gets the same values.
+  claim if succeeds and result.0 is :at(_) { result.1 == result.0 }
+
+  steam = build_properties(keys, stored)
+  proof neighbors_give_order(new_keys)
+  prove identical(new_keys, range_list(0, steam.size()).map(at => steam.key(at) * factor + offset))
+  converted = steam.converted(factor, offset)
+  prove every column, entries in stored {
+    every position, entry in entries { identical(converted.value(column, position), entry) }
+  }
+
+  location = steam.look_up(pressure, columns, edit values)
+  new_location = converted.look_up(pressure * factor + offset, columns, edit new_values)
+  proof only_answer(keys, pressure, location)
+  proof keeps_hit(keys, factor, offset, pressure, location, new_location)
+  (location, new_location)
+}
+
 inline fn build_properties(keys: [F64], stored: [List<F64>]) -> PropertyTable fails BadTable {
   proof neighbors_give_order(keys)
   PropertyTable(keys, stored)
