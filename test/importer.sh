@@ -101,3 +101,24 @@ fn sample(keys: [F64], celsius: List<F64>, pressure: F64) -> F64 {
 fn main() { _ = sample([1.0, 10.0], [7.0, 45.8], 5.0) }
 END
 stet prove
+
+# Under `must not panic`, it can convert either kind of table by any factor and offset. The new
+# table's answers still index the columns that went with the original.
+cat > src/main.stet <<'END'
+must not panic
+
+import local/steamsearch { PropertyTable, Table }
+
+fn sample(keys: [F64], celsius: List<F64>, factor: F64, offset: F64) -> F64 {
+  require celsius.size == keys.size
+
+  steam = PropertyTable(keys, [celsius]).converted(factor, offset)
+  var values = [0.0]
+  if steam.look_up(5.0, [0], edit values) is :between(i) { return celsius[i + 1] }
+  if Table(keys).converted(factor, offset).locate(5.0) is :at(i) { return keys[i] }
+  values[0]
+}
+
+fn main() { _ = sample([1.0, 10.0], [7.0, 45.8], 1000.0, -101_325.0) }
+END
+stet prove
