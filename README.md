@@ -62,6 +62,34 @@ That prints `between(1): [130, 0.75]`, `at(0): [100, 1.75]` and `below: [NaN, Na
 
 A lookup panics if you list a column that doesn't exist, or give it a buffer of the wrong size.
 
+## Your own unit of pressure
+`converted(factor, offset)` returns a new table of the same kind, plain or property, and leaves the original as it was. This one goes from kilopascals absolute to pascals gauge:
+
+```stet
+import local/steamsearch { PropertyTable }
+
+fn main() {
+  celsius = [100.0, 120.0, 160.0, 180.0]
+  volumes = [1.75, 0.875, 0.375, 0.125]
+  steam = PropertyTable([100.0, 200.0, 600.0, 1000.0], [celsius, volumes])
+  gauge = steam.converted(1000.0, -101_325.0)
+  readings = gauge.look_up_all([198_675.0], [0, 1])
+  Console.print("{readings.locations[0]}: {readings.values}")
+}
+```
+
+That prints `between(1): [130, 0.75]`, which is what `steam` gives for 300 kPa.
+
+Each new key is `key * factor + offset`, rounded after the product and again after the sum. Convert your pressures in the same way, and not by `mul_add`, and one that hit a key still hits it. Every entry keeps its position and its stored values. The new table is as fast as any other, takes the same memory as the original, and can be converted again. The call needs another 8 bytes for each key while it runs.
+
+A conversion fails with the first of these that applies, even for an empty table:
+
+| Failure | When |
+|-|-|
+| `BadUnit.bad_factor` | The factor isn't finite and greater than zero. |
+| `BadUnit.bad_offset` | The offset isn't finite. |
+| A plain table's `BadKey`, or a property table's `BadTable` | The new keys would be refused if you built the table by hand. Two may become equal, as 1e-20 and 2e-20 do with an offset of 101325, or a property table's key may overflow to an infinity. The failure names the first key at fault. |
+
 ## The demonstration
 demo/main.stet interpolates boiling points in a short steam table, and then gets volumes and enthalpies from a property table:
 
@@ -99,6 +127,8 @@ bench/properties.stet asks for four columns at ten million scattered pressures, 
 |-:|-:|-:|-:|-:|
 | 0.2 s | 0.2 s | 0.65 s | 3 s | 0.45 s |
 
+It then converts that table in 0.25 s, and a plain table of the same keys in 0.06 s. The same lookups in the new unit take as long as before.
+
 A program that calls `locate_all` or `look_up_all` links the runtime for threads, which adds about 1 MB to it.
 
 ## What's proved, and what's tested
@@ -119,6 +149,12 @@ Proved of property tables, for any keys, columns and pressures. proved_propertie
 - Building and every lookup end, and no call panics but as said above.
 - `look_up` and `look_up_into` never allocate, in the native build.
 
+Proved of converting either kind of table, by any factor and offset:
+- The new table has as many keys, and the one at each position is the old one times the factor, plus the offset. A property table keeps its columns, and each stored value at its position, bit for bit.
+- A conversion is refused exactly when one of the three failures above applies, and the refusal names the first. It always ends, and never panics.
+- A pressure that hit a key hits the same entry once it's converted, and gets the same values. The original still locates a pressure as a binary search of the old keys does. Those are claimed of lone lookups, from your keys and columns to the answers.
+- A conversion can't change the original. That needs no claim, since Stet only lets the call read it.
+
 Where the proofs stop:
 - They take it that Stet's parallel loop gives a plain loop's result, and they don't cover running out of memory.
 - They don't cover starting the threads. If `STET_CORES` is set to something that isn't a whole number, Stet's runtime ends the program at its first `locate_all` or `look_up_all` of 4,096 pressures or more.
@@ -128,10 +164,10 @@ Where the proofs stop:
 Only tested:
 - How close a value is to the straight line. interpolation.tests holds it to the allowed error by exact arithmetic, on generated floats and on the closest and hugest keys and values.
 - That `locate_all` and `look_up_all` allocate their lists and nothing for each pressure. The test counts every byte that a call asks for, on both sides of 4,096 pressures. It doesn't start real threads, so it leaves out their memory.
-- The memory that each kind of table takes, and that the calls do panic when they're misused.
-- The speed. test/full_size.sh fails if `locate_all` takes ten seconds over ten million lookups in ten million keys, and test/simulator.sh fails unless its large calls are 1.5 times as fast as `locate` on one core. test/properties.sh gives `look_up_all` and `look_up_into` the same ten seconds, for four columns. Nothing fails on a smaller slowdown, such as a lost prefetch.
-- The optimized code, on several threads. test/full_size.sh compares its answers with binary search, test/simulator.sh checks each of the simulator's hundred million, test/properties.sh checks each value on one core and on four, and test/optimized.sh gives it the tests' odd floats and small tables.
-- Several callers searching one table at once, in test/callers.stet.
+- The memory that each kind of table and each conversion takes, and that the calls do panic when they're misused.
+- The speed. test/full_size.sh fails if `locate_all` takes ten seconds over ten million lookups in ten million keys, and test/simulator.sh fails unless its large calls are 1.5 times as fast as `locate` on one core. test/properties.sh gives `look_up_all` and `look_up_into` the same ten seconds, for four columns, before and after a conversion, and the conversion too. Nothing fails on a smaller slowdown, such as a lost prefetch.
+- The optimized code, on several threads. test/full_size.sh compares its answers with binary search, test/simulator.sh checks each of the simulator's hundred million, test/properties.sh checks each value on one core and on four, and test/optimized.sh gives it the tests' odd floats and small tables, and checks that a conversion still rounds twice.
+- Several callers searching and converting one table at once, in test/callers.stet.
 - The wording of a refusal's message.
 
 The tests also compare batches with binary search at and beside every key of tables of 0 to 130 keys and a few deeper ones, for 0 to 193 pressures at a time and for several thousand, and on generated floats.
