@@ -132,33 +132,38 @@ It then converts that table in 0.25 s, and a plain table of the same keys in 0.0
 A program that calls `locate_all` or `look_up_all` links the runtime for threads, which adds about 1 MB to it.
 
 ## What's proved, and what's tested
+proved.stet and proved_properties.stet state the main rules, from the keys and columns that you give to the answers that you get.
+
 Proved of plain tables, for any keys and any pressures:
-- `locate`, `locate_all` and `locate_into` give just the answers that an ordinary binary search of your keys gives, one for each pressure and in the order asked. So a pressure that equals a key is a hit on that key, and one beyond either end is out of range. proved.stet says this from your keys to the answers, without the package's helpers.
+- `locate`, `locate_all` and `locate_into` give just the answers that an ordinary binary search of your keys gives, one for each pressure and in the order asked. So a pressure that equals a key is a hit on that key, and one beyond either end is out of range.
 - A table is refused exactly when its keys aren't strictly increasing or one is NaN. A refusal names the first key at fault, and gives the right reason.
 - An accepted table has as many keys as it was given, and `key` gives each one back.
 - No call panics, unless you give `key` a position outside the table, or `locate_into` a buffer of the wrong size.
-- Building a table ends, and so does every lookup.
-- `locate` and `locate_into` never allocate. The compiler checks that for this package's native build, and not for JavaScript.
+- Building a table always finishes, and so does every lookup.
+- `locate` and `locate_into` never allocate.
 
-Proved of property tables, for any keys, columns and pressures. proved_properties.stet says the first four from your keys and columns to the values:
+Proved of property tables, for any keys, columns and pressures:
 - All three lookups locate each pressure as that same binary search does, and so as a plain table does.
-- Each listed column gets a value, in the order listed. A hit gives exactly the stored value, a value between two keys is never outside their entries' values, and a pressure that's out of range or NaN gets NaN.
+- Each listed column gets a value, in the order listed. A hit gives exactly the stored value, and a pressure that's out of range or NaN gets NaN.
+- A value between two keys is never outside their entries' values. That it's on the straight line between them is only tested.
 - Where a column rises from one entry to the next, a higher pressure there never gets a lower value. Where it falls, never a higher one.
 - All three lookups give the same value for a pressure and a column, whatever else is asked with them. A number has the same bits, but the proof doesn't tell one NaN from another.
-- A table is refused exactly when it has one of the faults above, and the refusal names the first. An accepted table gives back its sizes, keys and values.
-- Building and every lookup end, and no call panics but as said above.
-- `look_up` and `look_up_into` never allocate, in the native build.
+- A table is refused exactly when it has one of the faults listed for `PropertyTable(keys, columns)`, and the refusal names the first. An accepted table gives back its sizes, keys and values.
+- No call panics, unless you give it a column or a position that doesn't exist, or a buffer of the wrong size.
+- Building a table always finishes, and so does every lookup.
+- `look_up` and `look_up_into` never allocate.
 
 Proved of converting either kind of table, by any factor and offset:
 - The new table has as many keys, and the one at each position is the old one times the factor, plus the offset. A property table keeps its columns, and each stored value at its position, bit for bit.
-- A conversion is refused exactly when one of the three failures above applies, and the refusal names the first. It always ends, and never panics.
-- A pressure that hit a key hits the same entry once it's converted, and gets the same values. The original still locates a pressure as a binary search of the old keys does. Those are claimed of lone lookups, from your keys and columns to the answers.
+- A conversion is refused exactly when one of the three failures above applies, and the refusal names the first. It always finishes, and never panics.
+- A pressure that hit a key hits the same entry once it's converted, and gets the same values. That's proved for `locate` and `look_up`, and tested for the calls that take many pressures. Only hits are sure to keep their answers: a pressure very near a key, even just out of range, may round onto it and become a hit.
 - A conversion can't change the original. That needs no claim, since Stet only lets the call read it.
 
 Where the proofs stop:
 - They take it that Stet's parallel loop gives a plain loop's result, and they don't cover running out of memory.
-- They don't cover starting the threads. If `STET_CORES` is set to something that isn't a whole number, Stet's runtime ends the program at its first `locate_all` or `look_up_all` of 4,096 pressures or more.
-- Your own program can prove that an answer indexes another column, by `claim never panics` on the function that does so. Under `must not panic`, that's only proved for a lone lookup, and you have to test a batch's positions yourself. test/importer.sh shows both.
+- They don't cover starting the threads. If `STET_CORES` is negative or isn't a whole number, Stet's runtime ends the program at its first `locate_all` or `look_up_all` of 4,096 pressures or more.
+- "Never allocate" is checked for this package's native build, and not for JavaScript.
+- If you use an answer's position to index a column of your own, `claim never panics` on your function can prove that it's in range. Under `must not panic`, that only works for `locate` and `look_up`, so test the other calls' positions before you use them. test/importer.sh shows both.
 - Stet doesn't accept a call of `look_up_all` or `look_up_into` under your program's `must not panic`, though it proves them here. Put `claim never panics` on their caller instead.
 
 Only tested:
