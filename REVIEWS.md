@@ -22,3 +22,21 @@ The first three are gaps that README.md or NOTES.md already names. None breaks a
 
 ### What's called proved
 Each rule that README.md calls proved has claims behind it. The weakest are those on a value between two keys: a copy changed to give the first entry's value, with no interpolation, still passes `stet prove`. Three tests catch it, and README.md does list closeness to the line as only tested.
+
+## 2027-01-07, at 707a715
+No bug found. This looked where the review above didn't, and didn't check again what README.md calls proved.
+
+### What I tried
+- **Other shapes of table,** with known answers, converted and asked in all three ways: from one key to 140 million with four columns (5.6 GB of rows), up to five million columns, and ten million subnormal keys. Every answer was right, and no call that takes many pressures took over 2.3 s in a native build.
+- **A long run:** 60,000 steps, each with two conversions, three refusals and two large lookups. Memory stayed at 5 MB.
+- **Work that's stopped partway:** conversions and lookups ended 120 times by a CPU limit, a memory limit or a bad column. The original table gave the right answers after each.
+- **A crowded machine:** eight programs at once, `STET_CORES=256` on one core, and no thread able to start. None hung, and the answers were right.
+- **A Python host,** through a small wrapper: after a fork, from 16 threads with 64 KB stacks, and with the host's floats set to flush to zero or to round another way. All gave the same bits.
+- **Runs of neighboring floats:** 290,000 pressures beside keys, zero and midpoints, with gaps and rises on both sides of overflow. No value moved against its column or left a flat one, and the worst used 5% of the allowed error.
+- **A user's odd calls:** a table built and converted in a `const`, one list as both the pressures and the values, and bad columns, positions and buffers in a built program, each of which panicked.
+- **Other ways to get it:** a published release, with test/importer.sh's five programs, and Wasm and JavaScript builds at full size. Node 22's own WASI crashed on two of the Wasm benchmarks, which passed with a small WASI written by hand. I couldn't try ARM, since this toolchain has no runtime for it.
+
+### For the owner to decide
+The four questions above are still open.
+1. **Does "seconds at most" (NOTES.md's rule 6) cover lone lookups in Wasm or JavaScript?** In bench/properties.stet under Node, ten million calls of `look_up` take 12 to 17 s as Wasm and 18 to 19 s as JavaScript, against about 3 s natively. There, `locate` is also slower than a plain binary search, at 12.5 s against 8.2 s in JavaScript. The calls that take many pressures stay under 7 s, and every answer is right.
+2. **Will the package be published?** `stet publish` passes, but says that programs that trust the package will have to prove again the claims that they rely on. It names steamsearch.stet's lines 285, 340 and 350, and notes that there's no LICENSE. The five importing programs still prove.
