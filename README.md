@@ -27,7 +27,7 @@ That prints `between entries 2 and 3`, `exactly entry 1` and `out of range`. Pos
 | `Table(keys)` | Copies F64 keys into a table, at 8 bytes each. It fails with a `BadKey` that names the first key that's out of order, repeated or NaN. |
 | `locate_all(pressures)` | Returns a `Location` for each pressure, in the order asked. It allocates that list, and nothing for each pressure. From 4,096 pressures up it uses every idle core, starting threads the first time. `STET_CORES` limits how many, from 1 to 256. |
 | `locate_into(pressures, edit locations)` | The same, into your own buffer, with no allocation and on your own thread. It panics unless the two sizes are equal. |
-| `locate(pressure)` | Locates one pressure, with no allocation. |
+| `locate(pressure)` | Locates one pressure, with no allocation and on your own thread. |
 | `size()`, `key(position)` | Read the keys back, so that you needn't keep the originals. `key` panics past the end. |
 
 ## Property tables
@@ -89,6 +89,13 @@ A conversion fails with the first of these that applies, even for an empty table
 | `BadUnit.bad_factor` | The factor isn't finite and greater than zero. |
 | `BadUnit.bad_offset` | The offset isn't finite. |
 | A plain table's `BadKey`, or a property table's `BadTable` | The new keys would be refused if you built the table by hand. Two may become equal, as 1e-20 and 2e-20 do with an offset of 101325, or a property table's key may overflow to an infinity. The failure names the first key at fault. |
+
+## Limits
+- A conversion whose new keys can't make a table is refused as building that table would be, so the refusal speaks of the new keys. With factor 1000 and offset -101325, the keys 0.7 and 0.7000000000000001 both become -100625, and the message is "key 1 isn't greater than the one before it".
+- A plain table's first or last key may overflow to an infinity in a conversion, so long as the keys still increase. With factor 2 and offset 0, the keys 1 and 1e308 become 2 and infinity.
+- A conversion may turn a near miss into a hit, since a pressure very near a key, even just out of range, can round onto it. Only hits are sure to keep their answers.
+- If `STET_CORES` is negative or isn't a whole number, Stet's runtime ends the program at its first `locate_all` or `look_up_all` of 4,096 pressures or more.
+- The promised speed is a native build's. As JavaScript, ten million calls of `look_up` took 22 s, against under 4 s natively, and one `look_up_all` of as many pressures took 9 s.
 
 ## The demonstration
 demo/main.stet interpolates boiling points in a short steam table, and then gets volumes and enthalpies from a property table:
@@ -156,12 +163,12 @@ Proved of property tables, for any keys, columns and pressures:
 Proved of converting either kind of table, by any factor and offset:
 - The new table has as many keys, and the one at each position is the old one times the factor, plus the offset. A property table keeps its columns, and each stored value at its position, bit for bit.
 - A conversion is refused exactly when one of the three failures above applies, and the refusal names the first. It always finishes, and never panics.
-- A pressure that hit a key hits the same entry once it's converted, and gets the same values. That's proved for `locate` and `look_up`, and tested for the calls that take many pressures. Only hits are sure to keep their answers: a pressure very near a key, even just out of range, may round onto it and become a hit.
+- A pressure that hit a key hits the same entry once it's converted, and gets the same values. That's proved for `locate` and `look_up`, and tested for the calls that take many pressures.
 - A conversion can't change the original. That needs no claim, since Stet only lets the call read it.
 
 Where the proofs stop:
 - They take it that Stet's parallel loop gives a plain loop's result, and they don't cover running out of memory.
-- They don't cover starting the threads. If `STET_CORES` is negative or isn't a whole number, Stet's runtime ends the program at its first `locate_all` or `look_up_all` of 4,096 pressures or more.
+- They don't cover starting the threads, which is where a malformed `STET_CORES` ends the program.
 - "Never allocate" is checked for this package's native build, and not for JavaScript.
 - If you use an answer's position to index a column of your own, `claim never panics` on your function can prove that it's in range. Under `must not panic`, that only works for `locate` and `look_up`, so test the other calls' positions before you use them. test/importer.sh shows both.
 - Stet doesn't accept a call of `look_up_all` or `look_up_into` under your program's `must not panic`, though it proves them here. Put `claim never panics` on their caller instead.
