@@ -1,20 +1,11 @@
 import sim
-import tasks
+import ./helpers {
+  bits, expect_panic, infinity, keys_and_column, nan, probes, shuffled, steam_columns, steam_keys,
+  uneven_columns, uneven_keys,
+}
 import ./proved { binary_search }
 
-const columns_a: List<List<F64>> = [[100.0, 120.0, 160.0, 180.0], [1.75, 0.875, 0.375, 0.125]]
-
-fn table_a() -> PropertyTable { PropertyTable(keys_a, columns_a) }
-
-// Values that rise, fall and repeat.
-fn uneven_columns(count: Size, size: Size) -> List<List<F64>> {
-  List.filled_by(count, column => List.filled_by(size, i => F64((i * i + column) % 7 - 3) / 0.3))
-}
-
-fn expect_panic(misuse: fn()) {
-  sim.allow_panics(1)
-  expect tasks.isolated(() => misuse()) fails tasks.StopReport { reason: :panic, .. }
-}
+fn steam_table() -> PropertyTable { PropertyTable(steam_keys, steam_columns) }
 
 test "a property table's sizes, keys and values are read back" {
   keys = uneven_keys(each(0, 1, 2, 9))
@@ -62,7 +53,7 @@ test "a property table allocates 16 bytes for each key and 8 for each value" {
 }
 
 test "reading outside a property table panics, and doesn't give the next row's numbers" {
-  steam = table_a()
+  steam = steam_table()
   expect_panic(() => { _ = steam.key(4) })
   expect_panic(() => { _ = steam.value(0, 4) })
   expect_panic(() => { _ = steam.value(2, 0) })
@@ -88,19 +79,19 @@ fn ask(steam: PropertyTable, pressures: [F64], columns: [Size]) -> (List<Locatio
 }
 
 test "a hit gives its entry, and a pressure between keys the line between theirs" {
-  (locations, values) = ask(table_a(), [300.0, 100.0, 150.0, 1000.0, 900.0], [0, 1])
+  (locations, values) = ask(steam_table(), [300.0, 100.0, 150.0, 1000.0, 900.0], [0, 1])
   expect locations == [:between(1), :at(0), :between(0), :at(3), :between(2)]
   expect values == [130.0, 0.75, 100.0, 1.75, 110.0, 1.3125, 180.0, 0.125, 175.0, 0.1875]
 }
 
 test "columns can be listed in any order, with repeats, or not at all" {
-  expect ask(table_a(), [400.0], [1, 0, 1]) == ([:between(1)], [0.625, 140.0, 0.625])
-  expect ask(table_a(), [400.0], []) == ([:between(1)], [])
-  expect ask(PropertyTable(keys_a, []), [400.0], []) == ([:between(1)], [])
+  expect ask(steam_table(), [400.0], [1, 0, 1]) == ([:between(1)], [0.625, 140.0, 0.625])
+  expect ask(steam_table(), [400.0], []) == ([:between(1)], [])
+  expect ask(PropertyTable(steam_keys, []), [400.0], []) == ([:between(1)], [])
 }
 
 test "a pressure that's out of range or NaN gets only NaNs, and doesn't disturb the others" {
-  (locations, values) = ask(table_a(), [99.0, 1001.0, nan, 200.0, infinity], [0, 1])
+  (locations, values) = ask(steam_table(), [99.0, 1001.0, nan, 200.0, infinity], [0, 1])
   expect locations == [:below, :above, :not_a_number, :at(1), :above]
   expect bits(values) == bits([nan, nan, nan, nan, nan, nan, 120.0, 0.875, nan, nan])
 }
@@ -134,7 +125,7 @@ test "a property table of one key, or of none" {
 }
 
 test "reused buffers keep none of their old answers" {
-  steam = table_a()
+  steam = steam_table()
   var locations = [Location.below; 5], values = [0.0; 10]
   steam.look_up_into([300.0, 100.0, 150.0, 1000.0, 900.0], [0, 1], edit locations, edit values)
   steam.look_up_into([99.0, 1001.0, nan, 200.0, infinity], [0, 1], edit locations, edit values)
@@ -182,16 +173,14 @@ test "values agree with the model for any number of pressures, on one core or se
 }
 
 test "values agree with the model on any floats" (entries: List<(F64, F64)>, others: List<F64>) {
-  finite = entries.filter(((key, value)) => key.is_finite() and value.is_finite())
-  keys = increasing(finite.map(entry => entry.0))
-  column = finite[..keys.size].map(entry => entry.1)
+  (keys, column) = keys_and_column(entries)
   expect_model(keys, [column, keys], others + probes(keys), [1, 0])
 }
 
 test "look_up_all allocates its two lists and nothing else, on one core or several" {
-  steam = table_a()
+  steam = steam_table()
   count = each(0, 1, batch_width + 1, parallel_size - 1, parallel_size, 2 * parallel_size + 1)
-  pressures = probes(keys_a).repeat(500)[..count]
+  pressures = probes(steam_keys).repeat(500)[..count]
   var readings = Readings { locations: [], values: [] }
   by_call = sim.bytes_allocated(() => { readings = steam.look_up_all(pressures, [1, 0, 1]) })
   by_lists = sim.bytes_allocated(() => {
@@ -206,7 +195,7 @@ test "look_up_all allocates its two lists and nothing else, on one core or sever
 }
 
 test "a column that doesn't exist panics, even out of range or with no pressures" {
-  steam = table_a()
+  steam = steam_table()
   pressure = each(400.0, 99.0)
   pressures = List.filled(each(0, 1, parallel_size), pressure)
   expect_panic(() => { _ = steam.look_up_all(pressures, [0, 2]) })
@@ -222,7 +211,7 @@ test "a column that doesn't exist panics, even out of range or with no pressures
 }
 
 test "a buffer of the wrong size panics" {
-  steam = table_a()
+  steam = steam_table()
   excess = each(-1, 1)
   expect_panic(() => {
     var values = List.filled(2 + excess, 0.0)
@@ -250,20 +239,20 @@ fn expect_contents(steam: PropertyTable, keys: [F64], columns: [List<F64>]) {
 }
 
 test "a converted property table has the same values in the new unit, and the original stays" {
-  steam = table_a()
+  steam = steam_table()
   gauge = steam.converted(1000.0, -101_325.0)
-  expect_contents(gauge, [-1325.0, 98_675.0, 498_675.0, 898_675.0], columns_a)
+  expect_contents(gauge, [-1325.0, 98_675.0, 498_675.0, 898_675.0], steam_columns)
   (locations, values) = ask(gauge, [198_675.0, -1325.0, -1326.0], [0, 1])
   expect locations == [:between(1), :at(0), :below]
   expect bits(values) == bits([130.0, 0.75, 100.0, 1.75, nan, nan])
 
-  expect_contents(steam, keys_a, columns_a)
+  expect_contents(steam, steam_keys, steam_columns)
   expect ask(steam, [300.0], [0, 1]) == ([:between(1)], [130.0, 0.75])
 }
 
 test "a converted property table can be converted again" {
-  steam = table_a().converted(1000.0, -101_325.0).converted(0.5, 662.5)
-  expect_contents(steam, [0.0, 50_000.0, 250_000.0, 450_000.0], columns_a)
+  steam = steam_table().converted(1000.0, -101_325.0).converted(0.5, 662.5)
+  expect_contents(steam, [0.0, 50_000.0, 250_000.0, 450_000.0], steam_columns)
   expect ask(steam, [25_000.0], [1]) == ([:between(0)], [1.3125])
 }
 
@@ -275,7 +264,7 @@ test "a property table's key is rounded after the factor, and again after the of
 }
 
 test "a property table refuses a bad factor or offset even with no keys, and the factor first" {
-  steam = if each(true, false) { table_a() } else { PropertyTable([], [[], []]) }
+  steam = if each(true, false) { steam_table() } else { PropertyTable([], [[], []]) }
   factor = each(0.0, -0.0, -1.0, infinity, -infinity, nan)
   offset = each(infinity, -infinity, nan)
   expect steam.converted(factor, 0.0) fails BadUnit.bad_factor
@@ -318,9 +307,8 @@ test "a property table's conversion is like building by hand, on any floats" (
   scale: F64,
   offset: F64,
 ) {
-  finite = entries.filter(((key, value)) => key.is_finite() and value.is_finite())
-  keys = increasing(finite.map(entry => entry.0))
-  columns: List<List<F64>> = [finite[..keys.size].map(entry => entry.1), keys]
+  (keys, column) = keys_and_column(entries)
+  columns: List<List<F64>> = [column, keys]
   steam = PropertyTable(keys, columns)
   factor = each(scale.abs(), 1.0)
   if factor == 0.0 or not factor.is_finite() {

@@ -1,11 +1,8 @@
-import random
 import sim
-import tasks
+import ./helpers {
+  bits, expect_panic, increasing, infinity, nan, probes, shuffled, steam_keys, uneven_keys,
+}
 import ./proved { binary_search }
-
-const infinity = F64.infinity()
-const nan = F64.nan()
-const keys_a = [100.0, 200.0, 600.0, 1000.0]
 
 test "the keys are stored in Eytzinger order, and read back in their own" {
   keys = [1.0, 2.0, 4.0, 8.0, 16.0, 32.0]
@@ -34,24 +31,6 @@ test "a refusal names the first key at fault" {
 
 expect "{BadKey.not_a_number(0)}" == "key 0 isn't a number"
 expect "{BadKey.not_increasing(2)}" == "key 2 isn't greater than the one before it"
-
-fn uneven_keys(size: Size) -> List<F64> { List.filled_by(size, i => F64(i * i + 1)) }
-
-// Each key, the floats on either side of it, and the odd values.
-fn probes(keys: [F64]) -> List<F64> {
-  var pressures: List<F64> = [nan, -infinity, infinity, 0.0, -0.0]
-  for key in keys {
-    pressures.extend([key.nextafter(-infinity), key, key.nextafter(infinity)])
-  }
-
-  pressures
-}
-
-fn increasing(numbers: [F64]) -> List<F64> {
-  var keys = numbers.filter(number => not number.is_nan()).sorted_by(number => number)
-  keys.dedup()
-  keys
-}
 
 test "each kind of answer" {
   steam = Table([0.6, 12.3, 101.3, 1554.9])
@@ -96,12 +75,6 @@ test "one lookup agrees with binary search on any floats" (numbers: List<F64>, o
 
 fn expect_agreement(keys: [F64], pressures: [F64]) {
   expect Table(keys).locate_all(pressures) == pressures.map(p => binary_search(keys, p))
-}
-
-fn shuffled(take pressures: List<F64>) -> List<F64> {
-  var rng = random.new(1)
-  rng.shuffle(edit pressures)
-  pressures
 }
 
 test "answers come in the order asked, and an odd pressure doesn't disturb the others" {
@@ -180,22 +153,18 @@ test "a table allocates 8 bytes for each key" {
 test "key panics past the end, and doesn't make a key up" {
   steam = Table(uneven_keys(each(0..=8)))
   position = steam.size() + each(0, 1, 100)
-  sim.allow_panics(1)
-  expect tasks.isolated(() => steam.key(position)) fails tasks.StopReport { reason: :panic, .. }
+  expect_panic(() => { _ = steam.key(position) })
 }
 
 test "locate_into panics on a buffer of the wrong size, which would hold too few or old answers" {
   steam = Table([1.0, 2.0, 4.0])
   pressures = List.filled(each(1, batch_width, batch_width + 1), 3.0)
   size = pressures.size + each(-1, 1)
-  sim.allow_panics(1)
-  expect tasks.isolated(() => {
+  expect_panic(() => {
     var locations = List.filled(size, Location.below)
     steam.locate_into(pressures, edit locations)
-  }) fails tasks.StopReport { reason: :panic, .. }
+  })
 }
-
-fn bits(values: [F64]) -> List<u64> { values.map(value => value.bits()) }
 
 fn keys_of(steam: Table) -> List<F64> { List.filled_by(steam.size(), at => steam.key(at)) }
 
@@ -209,13 +178,13 @@ fn locate_each_way(steam: Table, pressures: [F64]) -> List<Location> {
 }
 
 test "a converted table answers in the new unit, and the original in the old" {
-  steam = Table(keys_a)
+  steam = Table(steam_keys)
   pascals = steam.converted(1000.0, 0.0)
   expect keys_of(pascals) == [100_000.0, 200_000.0, 600_000.0, 1_000_000.0]
   expect locate_each_way(pascals, [300_000.0, 100_000.0, 1_000_000.0, 300.0, 1_000_001.0, nan])
     == [:between(1), :at(0), :at(3), :below, :above, :not_a_number]
 
-  expect keys_of(steam) == keys_a
+  expect keys_of(steam) == steam_keys
   expect locate_each_way(steam, [300.0]) == [:between(1)]
 }
 
@@ -227,7 +196,7 @@ test "a key is rounded after the factor, and again after the offset" {
 }
 
 test "a bad factor or offset is refused even with no keys, and the factor is named first" {
-  steam = Table(keys_a[..each(0, 4)])
+  steam = Table(steam_keys[..each(0, 4)])
   factor = each(0.0, -0.0, -1.0, infinity, -infinity, nan)
   offset = each(infinity, -infinity, nan)
   expect steam.converted(factor, 0.0) fails BadUnit.bad_factor
