@@ -1,11 +1,9 @@
 import sim
 import ./helpers {
-  bits, expect_panic, infinity, keys_and_column, nan, probes, shuffled, steam_columns, steam_keys,
-  uneven_columns, uneven_keys,
+  bits, expect_panic, infinity, keys_and_column, look_up_each_way, nan, probes, shuffled,
+  steam_columns, steam_keys, steam_table, uneven_columns, uneven_keys,
 }
 import ./proved { binary_search }
-
-fn steam_table() -> PropertyTable { PropertyTable(steam_keys, steam_columns) }
 
 test "a property table's sizes, keys and values are read back" {
   keys = uneven_keys(each(0, 1, 2, 9))
@@ -59,39 +57,23 @@ test "reading outside a property table panics, and doesn't give the next row's n
   expect_panic(() => { _ = steam.value(2, 0) })
 }
 
-// Asks in all three ways, which have to give the same bits. The buffers start with old answers.
-fn ask(steam: PropertyTable, pressures: [F64], columns: [Size]) -> (List<Location>, List<F64>) {
-  readings = steam.look_up_all(pressures, columns)
-
-  var locations = List.filled(pressures.size, Location.at(7))
-  var values = List.filled(pressures.size * columns.size, 7.0)
-  steam.look_up_into(pressures, columns, edit locations, edit values)
-  expect locations == readings.locations
-  expect bits(values) == bits(readings.values)
-
-  values.fill(7.0)
-  for i, pressure in pressures {
-    expect steam.look_up(pressure, columns, edit values.chunk(i, columns.size)) == locations[i]
-  }
-
-  expect bits(values) == bits(readings.values)
-  (locations, values)
-}
-
 test "a hit gives its entry, and a pressure between keys the line between theirs" {
-  (locations, values) = ask(steam_table(), [300.0, 100.0, 150.0, 1000.0, 900.0], [0, 1])
+  (locations, values) =
+    look_up_each_way(steam_table(), [300.0, 100.0, 150.0, 1000.0, 900.0], [0, 1])
   expect locations == [:between(1), :at(0), :between(0), :at(3), :between(2)]
   expect values == [130.0, 0.75, 100.0, 1.75, 110.0, 1.3125, 180.0, 0.125, 175.0, 0.1875]
 }
 
 test "columns can be listed in any order, with repeats, or not at all" {
-  expect ask(steam_table(), [400.0], [1, 0, 1]) == ([:between(1)], [0.625, 140.0, 0.625])
-  expect ask(steam_table(), [400.0], []) == ([:between(1)], [])
-  expect ask(PropertyTable(steam_keys, []), [400.0], []) == ([:between(1)], [])
+  expect look_up_each_way(steam_table(), [400.0], [1, 0, 1])
+    == ([:between(1)], [0.625, 140.0, 0.625])
+  expect look_up_each_way(steam_table(), [400.0], []) == ([:between(1)], [])
+  expect look_up_each_way(PropertyTable(steam_keys, []), [400.0], []) == ([:between(1)], [])
 }
 
 test "a pressure that's out of range or NaN gets only NaNs, and doesn't disturb the others" {
-  (locations, values) = ask(steam_table(), [99.0, 1001.0, nan, 200.0, infinity], [0, 1])
+  (locations, values) =
+    look_up_each_way(steam_table(), [99.0, 1001.0, nan, 200.0, infinity], [0, 1])
   expect locations == [:below, :above, :not_a_number, :at(1), :above]
   expect bits(values) == bits([nan, nan, nan, nan, nan, nan, 120.0, 0.875, nan, nan])
 }
@@ -99,11 +81,11 @@ test "a pressure that's out of range or NaN gets only NaNs, and doesn't disturb 
 test "a hit gives the stored bits, whatever its neighbors are" {
   stored: List<F64> = [-0.0, F64.max_value(), F64.from_bits(1), F64.min_value(), 0.0, -0.0]
   keys = uneven_keys(stored.size)
-  expect bits(ask(PropertyTable(keys, [stored]), keys, [0]).1) == bits(stored)
+  expect bits(look_up_each_way(PropertyTable(keys, [stored]), keys, [0]).1) == bits(stored)
 }
 
 fn value_between(keys: [F64], column: List<F64>, pressure: F64) -> F64 {
-  (locations, values) = ask(PropertyTable(keys, [column]), [pressure], [0])
+  (locations, values) = look_up_each_way(PropertyTable(keys, [column]), [pressure], [0])
   expect locations == [:between(0)]
   values[0]
 }
@@ -115,11 +97,11 @@ test "a value doesn't wobble, overshoot or overflow" {
 }
 
 test "a property table of one key, or of none" {
-  (locations, values) = ask(PropertyTable([5.0], [[42.0]]), [5.0, 4.0, 6.0], [0])
+  (locations, values) = look_up_each_way(PropertyTable([5.0], [[42.0]]), [5.0, 4.0, 6.0], [0])
   expect locations == [:at(0), :below, :above]
   expect bits(values) == bits([42.0, nan, nan])
 
-  empty = ask(PropertyTable([], [[]]), [5.0], [0])
+  empty = look_up_each_way(PropertyTable([], [[]]), [5.0], [0])
   expect empty.0 == [:below]
   expect bits(empty.1) == bits([nan])
 }
@@ -135,7 +117,7 @@ test "reused buffers keep none of their old answers" {
 
 // The model reads the caller's own lists. interpolation.tests checks the line itself.
 fn expect_model(keys: [F64], stored: [List<F64>], pressures: [F64], columns: [Size]) {
-  (locations, values) = ask(PropertyTable(keys, stored), pressures, columns)
+  (locations, values) = look_up_each_way(PropertyTable(keys, stored), pressures, columns)
   expect locations == Table(keys).locate_all(pressures)
   expected = pressures.flat_map(pressure => columns.map(column => {
     entries = stored[column]
@@ -242,24 +224,24 @@ test "a converted property table has the same values in the new unit, and the or
   steam = steam_table()
   gauge = steam.converted(1000.0, -101_325.0)
   expect_contents(gauge, [-1325.0, 98_675.0, 498_675.0, 898_675.0], steam_columns)
-  (locations, values) = ask(gauge, [198_675.0, -1325.0, -1326.0], [0, 1])
+  (locations, values) = look_up_each_way(gauge, [198_675.0, -1325.0, -1326.0], [0, 1])
   expect locations == [:between(1), :at(0), :below]
   expect bits(values) == bits([130.0, 0.75, 100.0, 1.75, nan, nan])
 
   expect_contents(steam, steam_keys, steam_columns)
-  expect ask(steam, [300.0], [0, 1]) == ([:between(1)], [130.0, 0.75])
+  expect look_up_each_way(steam, [300.0], [0, 1]) == ([:between(1)], [130.0, 0.75])
 }
 
 test "a converted property table can be converted again" {
   steam = steam_table().converted(1000.0, -101_325.0).converted(0.5, 662.5)
   expect_contents(steam, [0.0, 50_000.0, 250_000.0, 450_000.0], steam_columns)
-  expect ask(steam, [25_000.0], [1]) == ([:between(0)], [1.3125])
+  expect look_up_each_way(steam, [25_000.0], [1]) == ([:between(0)], [1.3125])
 }
 
 test "a property table's key is rounded after the factor, and again after the offset" {
   bar = PropertyTable([10.0, 70.0, 100.0], []).converted(0.01, 0.0)
   expect_contents(bar, [0.1, 0.7000000000000001, 1.0], [])
-  expect ask(bar, [0.7000000000000001, 0.7], []).0 == [:at(1), :between(0)]
+  expect look_up_each_way(bar, [0.7000000000000001, 0.7], []).0 == [:at(1), :between(0)]
   expect_contents(PropertyTable([0.1, 0.5], []).converted(10.0, -1.0), [0.0, 4.0], [])
 }
 
@@ -275,13 +257,13 @@ test "a property table refuses a bad factor or offset even with no keys, and the
 test "converting a property table of one key, or of none" {
   single = PropertyTable([5.0], [[42.0], [-0.0]]).converted(2.0, 1.0)
   expect_contents(single, [11.0], [[42.0], [-0.0]])
-  (locations, values) = ask(single, [11.0, 5.0], [0, 1])
+  (locations, values) = look_up_each_way(single, [11.0, 5.0], [0, 1])
   expect locations == [:at(0), :below]
   expect bits(values) == bits([42.0, -0.0, nan, nan])
 
   empty = PropertyTable([], [[], []]).converted(2.0, 1.0)
   expect_contents(empty, [], [[], []])
-  expect ask(empty, [5.0], [0, 1]).0 == [:below]
+  expect look_up_each_way(empty, [5.0], [0, 1]).0 == [:below]
 }
 
 test "a property table's conversion is refused at the first key that merges or overflows" {
@@ -299,7 +281,8 @@ test "every entry of small tables of any width is still hit at its converted pre
   steam = PropertyTable(keys, columns).converted(0.01, -1.01325)
   pressures = keys.map(key => key * 0.01 - 1.01325)
   expect_contents(steam, pressures, columns)
-  expect ask(steam, pressures, [0]) == (List.filled_by(keys.size, i => Location.at(i)), columns[0])
+  expect look_up_each_way(steam, pressures, [0])
+    == (List.filled_by(keys.size, i => Location.at(i)), columns[0])
 }
 
 test "a property table's conversion is like building by hand, on any floats" (
@@ -324,7 +307,7 @@ test "a property table's conversion is like building by hand, on any floats" (
 
     converted = steam.converted(factor, offset)
     expect_contents(converted, new_keys, columns)
-    (locations, values) = ask(converted, probes(new_keys), [1, 0])
+    (locations, values) = look_up_each_way(converted, probes(new_keys), [1, 0])
     expected = by_hand.look_up_all(probes(new_keys), [1, 0])
     expect locations == expected.locations
     expect bits(values) == bits(expected.values)

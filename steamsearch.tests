@@ -1,6 +1,7 @@
 import sim
 import ./helpers {
-  bits, expect_panic, increasing, infinity, nan, probes, shuffled, steam_keys, uneven_keys,
+  bits, expect_panic, increasing, infinity, locate_each_way, nan, probes, shuffled, steam_keys,
+  uneven_keys,
 }
 import ./proved { binary_search }
 
@@ -34,70 +35,46 @@ expect "{BadKey.not_increasing(2)}" == "key 2 isn't greater than the one before 
 
 test "each kind of answer" {
   steam = Table([0.6, 12.3, 101.3, 1554.9])
-  expect steam.locate(0.5) == :below
-  expect steam.locate(0.6) == :at(0)
-  expect steam.locate(1.0) == :between(0)
-  expect steam.locate(101.3) == :at(2)
-  expect steam.locate(500.0) == :between(2)
-  expect steam.locate(1554.9) == :at(3)
-  expect steam.locate(1555.0) == :above
-  expect steam.locate(nan) == :not_a_number
+  expect locate_each_way(steam, [0.5, 0.6, 1.0, 101.3, 500.0, 1554.9, 1555.0, nan])
+    == [:below, :at(0), :between(0), :at(2), :between(2), :at(3), :above, :not_a_number]
 }
 
 test "every number is out of an empty table's range" {
-  expect Table([]).locate(each(-infinity, 0.0, 1.0, infinity)) == :below
-  expect Table([]).locate(nan) == :not_a_number
+  expect locate_each_way(Table([]), [-infinity, 0.0, 1.0, infinity, nan])
+    == [:below, :below, :below, :below, :not_a_number]
 }
 
 test "zeros and infinities are compared as floats" {
   steam = Table([-infinity, 0.0, infinity])
-  expect steam.locate(-infinity) == :at(0)
-  expect steam.locate(-0.0) == :at(1)
-  expect steam.locate(F64.max_value()) == :between(1)
-  expect steam.locate(infinity) == :at(2)
-}
-
-test "one lookup agrees with binary search, at and beside every key of every small table" {
-  keys = uneven_keys(each(0..=70))
-  steam = Table(keys)
-  for pressure in probes(keys) {
-    expect steam.locate(pressure) == binary_search(keys, pressure)
-  }
-}
-
-test "one lookup agrees with binary search on any floats" (numbers: List<F64>, others: List<F64>) {
-  keys = increasing(numbers)
-  steam = Table(keys)
-  for pressure in probes(keys) + others {
-    expect steam.locate(pressure) == binary_search(keys, pressure)
-  }
-}
-
-fn expect_agreement(keys: [F64], pressures: [F64]) {
-  expect Table(keys).locate_all(pressures) == pressures.map(p => binary_search(keys, p))
+  expect locate_each_way(steam, [-infinity, -0.0, F64.max_value(), infinity])
+    == [:at(0), :at(1), :between(1), :at(2)]
 }
 
 test "answers come in the order asked, and an odd pressure doesn't disturb the others" {
-  expect Table([1.0, 2.0, 4.0]).locate_all([3.0, 9.0, nan, 1.0, 3.0, 0.0])
+  expect locate_each_way(Table([1.0, 2.0, 4.0]), [3.0, 9.0, nan, 1.0, 3.0, 0.0])
     == [:between(1), :above, :not_a_number, :at(0), :between(1), :below]
 }
 
-test "batches agree with binary search, at and beside every key of every small table" {
+fn expect_agreement(keys: [F64], pressures: [F64]) {
+  expect locate_each_way(Table(keys), pressures) == pressures.map(p => binary_search(keys, p))
+}
+
+test "answers agree with binary search, at and beside every key of every small table" {
   keys = uneven_keys(each(0..=130))
   expect_agreement(keys, shuffled(probes(keys)))
 }
 
-test "batches agree with binary search for any number of pressures" {
+test "answers agree with binary search for any number of pressures" {
   keys = uneven_keys(75)
   expect_agreement(keys, shuffled(probes(keys))[..each(0..=3 * batch_width + 1)])
 }
 
-test "batches agree with binary search on any floats" (numbers: List<F64>, others: List<F64>) {
+test "answers agree with binary search on any floats" (numbers: List<F64>, others: List<F64>) {
   keys = increasing(numbers)
   expect_agreement(keys, others + probes(keys))
 }
 
-test "batches agree with binary search on both sides of the depth where prefetching starts" {
+test "answers agree with binary search on both sides of the depth where prefetching starts" {
   deep = 1 << cached_levels
   keys = uneven_keys(each(deep - 1, deep, deep + 1, 3 * deep))
   expect_agreement(keys, shuffled(probes(keys)))
@@ -124,7 +101,7 @@ test "a call that's shared among the cores keeps its order, whatever its last pa
   expect_agreement(keys, shuffled(probes(keys).repeat(30))[..count])
 }
 
-test "batches agree with binary search wherever their bursts of prefetches fall" {
+test "answers agree with binary search wherever a batch's bursts of prefetches fall" {
   keys = uneven_keys((1 << each(cached_levels + 1..=cached_levels + line_levels)) + 100)
   pressures = List.filled_by(2 * batch_width - 1, i => keys[i * i * i % keys.size] + F64(i % 3 - 1))
   expect_agreement(keys, pressures)
@@ -167,15 +144,6 @@ test "locate_into panics on a buffer of the wrong size, which would hold too few
 }
 
 fn keys_of(steam: Table) -> List<F64> { List.filled_by(steam.size(), at => steam.key(at)) }
-
-// Asks in all three ways, which have to agree.
-fn locate_each_way(steam: Table, pressures: [F64]) -> List<Location> {
-  var locations = List.filled(pressures.size, Location.at(7))
-  steam.locate_into(pressures, edit locations)
-  expect steam.locate_all(pressures) == locations
-  expect pressures.map(pressure => steam.locate(pressure)) == locations
-  locations
-}
 
 test "a converted table answers in the new unit, and the original in the old" {
   steam = Table(steam_keys)
