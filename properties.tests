@@ -1,7 +1,7 @@
 import sim
 import ./helpers {
-  bits, expect_panic, infinity, keys_and_column, look_up_each_way, nan, probes, shuffled,
-  steam_columns, steam_keys, steam_table, uneven_columns, uneven_keys,
+  bits, expect_panic, infinity, keys_and_column, locate_each_way, look_up_each_way, nan, probes,
+  shuffled, steam_columns, steam_keys, steam_table, uneven_columns, uneven_keys,
 }
 import ./proved { binary_search }
 
@@ -104,6 +104,14 @@ test "a property table of one key, or of none" {
   empty = look_up_each_way(PropertyTable([], [[]]), [5.0], [0])
   expect empty.0 == [:below]
   expect bits(empty.1) == bits([nan])
+}
+
+test "an empty property table gives only NaNs, in a call that's shared among the cores" {
+  pressures = List.filled_by(4097, i => if i % 2 == 0 { 5.0 } else { nan })
+  (locations, values) = look_up_each_way(PropertyTable([], [[], []]), pressures, [1, 0])
+  expect locations
+    == List<Location>.filled_by(4097, i => if i % 2 == 0 { :below } else { :not_a_number })
+  expect bits(values) == bits(List.filled(8194, nan))
 }
 
 test "reused buffers keep none of their old answers" {
@@ -273,6 +281,51 @@ test "a property table's conversion is refused at the first key that merges or o
   expect PropertyTable([1.0, 1e308], []).converted(1.0, 1e308) fails BadTable.infinite_key(1)
   expect PropertyTable([-1.5e308, -1e308], []).converted(2.0, 0.0) fails BadTable.infinite_key(0)
   expect_contents(close, [1e-20, 2e-20, 1e308], [[1.0, 2.0, 3.0]])
+}
+
+test "either kind of table refuses neighboring keys that merge, and the original keeps both" {
+  keys = [0.7, 0.7000000000000001]
+  plain = Table(keys)
+  expect plain.converted(1000.0, -101_325.0) fails BadKey(refusal)
+    and "{refusal}" == "key 1 isn't greater than the one before it"
+  expect locate_each_way(plain, keys) == [:at(0), :at(1)]
+
+  steam = PropertyTable(keys, [[1.9, 99.6]])
+  expect steam.converted(1000.0, -101_325.0) fails BadTable(fault)
+    and "{fault}" == "key 1 isn't greater than the one before it"
+  expect look_up_each_way(steam, keys, [0]) == ([:at(0), :at(1)], [1.9, 99.6])
+}
+
+test "a conversion may turn a near miss into a hit" {
+  steam = PropertyTable([0.7000000000000001, 100.0], [[1.9, 99.6]])
+  (locations, values) = look_up_each_way(steam, [0.7], [0])
+  expect locations == [:below]
+  expect bits(values) == bits([nan])
+
+  gauge = steam.converted(1000.0, -101_325.0)
+  expect_contents(gauge, [-100_625.0, -1325.0], [[1.9, 99.6]])
+  pressure = 0.7 * 1000.0 - 101_325.0
+  expect pressure == -100_625.0
+  expect look_up_each_way(gauge, [pressure], [0]) == ([:at(0)], [1.9])
+}
+
+test "in either kind of table, a key of -0.0 takes the sign of a zero offset, and both zeros hit it" {
+  offset = each(0.0, -0.0)
+  plain = Table([-0.0, 1.0]).converted(1.0, offset)
+  expect plain.key(0).bits() == offset.bits()
+  expect locate_each_way(plain, [0.0, -0.0]) == [:at(0), :at(0)]
+
+  steam = PropertyTable([-0.0, 1.0], [[1.9, 99.6]]).converted(1.0, offset)
+  expect steam.key(0).bits() == offset.bits()
+  expect look_up_each_way(steam, [0.0, -0.0], [0]) == ([:at(0), :at(0)], [1.9, 1.9])
+}
+
+test "a table of 10,000 columns gives the same values in both units" {
+  columns = List<List<F64>>.filled_by(10_000, column => [F64(column), F64(column + 8)])
+  steam = PropertyTable([0.0, 4.0], columns)
+  expected = look_up_each_way(steam, [1.0], [9999, 0, 9999])
+  expect expected == ([:between(0)], [10_001.0, 2.0, 10_001.0])
+  expect look_up_each_way(steam.converted(2.0, 1.0), [3.0], [9999, 0, 9999]) == expected
 }
 
 test "every entry of small tables of any width is still hit at its converted pressure" {

@@ -194,6 +194,11 @@ test "a plain table's end keys may overflow" {
   expect keys_of(Table([-1e308, 3.0, 1e308]).converted(2.0, 1.0)) == [-infinity, 7.0, infinity]
 }
 
+test "a last key that overflows is hit by infinity, and no finite pressure is above it" {
+  steam = Table([1.0, 1e308]).converted(2.0, 0.0)
+  expect locate_each_way(steam, [1.0, 1.7e308, infinity]) == [:below, :between(0), :at(1)]
+}
+
 test "every key of every small table keeps its position, through two conversions" {
   keys = uneven_keys(each(0..=70))
   steam = Table(keys).converted(0.01, -1.01325).converted(14.5038, 0.3)
