@@ -151,44 +151,6 @@ inline fn PropertyTable.row(self, position: Size) -> [F64] {
   @rows.chunk(position, @width)
 }
 
-// Returns a new table with the same columns, whose keys are `key * factor + offset`, in linear
-// time. Keys that become equal or infinite are refused, as they would be by `PropertyTable.new`.
-pub fn PropertyTable.converted(self, factor: F64, offset: F64) -> PropertyTable
-    fails BadUnit | BadTable {
-  spec new_keys = range_list(0, @size()).map(position => @key(position) * factor + offset)
-  claim terminates
-  claim succeeds == (is_good_unit(factor, offset) and are_good_keys(new_keys))
-  claim if fails BadUnit(refusal) { is_first_unit_fault(factor, offset, refusal) }
-  claim if fails BadTable(refusal) {
-    is_good_unit(factor, offset) and is_first_table_fault(new_keys, [], refusal)
-  }
-
-  claim if succeeds {
-    result.size() == @size() and result.column_count() == @column_count()
-  }
-
-  claim if succeeds {
-    every position in 0..@size() {
-      identical(result.key(position), @key(position) * factor + offset)
-    }
-  }
-
-  claim if succeeds {
-    every column in 0..@column_count() {
-      every position in 0..@size() {
-        identical(result.value(column, position), @value(column, position))
-      }
-    }
-  }
-
-  keys = @search.converted_keys(factor, offset)
-  prove identical(keys, new_keys)
-  search = finite_table(keys)
-  var rows = copy @rows
-  for position, key in keys { rows.chunk(position, @width)[0] = key }
-  PropertyTable { search, width: @width, rows }
-}
-
 // Locates one pressure, and sets `values[j]` to the value of `columns[j]` there. Out of range, or
 // for a NaN pressure, every value is NaN.
 pub fn PropertyTable.look_up(self, pressure: F64, columns: [Size], edit values: [F64]) -> Location {

@@ -10,7 +10,7 @@ import parallel
 import ./eytzinger { Passed, Shape, last_left_turn, last_right_turn, root }
 import ./interpolation { blend, share_of }
 
-part properties, proofs/steamsearch
+part properties, conversion, proofs/steamsearch
 
 // How many searches go down the tree together. On ten million keys, 32 and 128 were both slower.
 const batch_width = 64
@@ -50,18 +50,6 @@ BadKey is Shown {
     match self {
       :not_a_number(position) => "key {position} isn't a number"
       :not_increasing(position) => "key {position} isn't greater than the one before it"
-    }
-  }
-}
-
-// Why a unit was refused. If both numbers are at fault, it names the factor.
-pub type BadUnit = bad_factor | bad_offset
-
-BadUnit is Shown {
-  fn text(self) -> Text {
-    match self {
-      :bad_factor => "the factor has to be finite and greater than zero"
-      :bad_offset => "the offset has to be finite"
     }
   }
 }
@@ -124,55 +112,6 @@ pub fn Table.key(self, position: Size) -> F64 {
   require position < @size()
 
   @slots[@shape().slot_of(position)]
-}
-
-// Returns a new table whose keys are `key * factor + offset`, in linear time. Rounding or overflow
-// can make two of them equal, and then they're refused as they would be by `Table.new`.
-pub fn Table.converted(self, factor: F64, offset: F64) -> Table fails BadUnit | BadKey {
-  spec keys = @keys_in_unit(factor, offset)
-  claim terminates
-  claim succeeds == (is_good_unit(factor, offset) and is_strictly_increasing(keys))
-  claim if fails BadUnit(refusal) { is_first_unit_fault(factor, offset, refusal) }
-  claim if fails BadKey(refusal) {
-    is_good_unit(factor, offset) and is_first_fault(keys, refusal)
-  }
-
-  claim if succeeds { result.size() == @size() }
-  claim if succeeds {
-    every position in 0..@size() {
-      identical(result.key(position), @key(position) * factor + offset)
-    }
-  }
-
-  Table(@converted_keys(factor, offset))
-}
-
-fn Table.converted_keys(self, factor: F64, offset: F64) -> List<F64> fails BadUnit {
-  claim succeeds == is_good_unit(factor, offset)
-  claim if fails refusal { is_first_unit_fault(factor, offset, refusal) }
-  claim if succeeds { result.size == @size() }
-  claim if succeeds { identical(result, @keys_in_unit(factor, offset)) }
-
-  if not (factor.is_finite() and factor > 0.0) { fail :bad_factor }
-  if not offset.is_finite() { fail :bad_offset }
-
-  // This has to round twice, as callers do with their pressures. `mul_add` would only round once.
-  List.filled_by(@size(), position => @key(position) * factor + offset)
-}
-
-spec fn Table.keys_in_unit(self, factor: F64, offset: F64) -> [F64] {
-  range_list(0, @size()).map(position => @key(position) * factor + offset)
-}
-
-spec fn is_good_unit(factor: F64, offset: F64) -> Bool {
-  0.0 < factor <= F64.max_value() and offset.is_finite()
-}
-
-spec fn is_first_unit_fault(factor: F64, offset: F64, refusal: BadUnit) -> Bool {
-  match refusal {
-    :bad_factor => not is_good_unit(factor, 0.0)
-    :bad_offset => is_good_unit(factor, 0.0) and not offset.is_finite()
-  }
 }
 
 // Locates one pressure. For many, `locate_all` and `locate_into` are several times faster.

@@ -1,7 +1,6 @@
 import sim
 import ./helpers {
-  bits, expect_panic, increasing, infinity, locate_each_way, nan, probes, shuffled, steam_keys,
-  uneven_keys,
+  expect_panic, increasing, infinity, locate_each_way, nan, probes, shuffled, uneven_keys,
 }
 import ./proved { binary_search }
 
@@ -141,96 +140,4 @@ test "locate_into panics on a buffer of the wrong size, which would hold too few
     var locations = List.filled(size, Location.below)
     steam.locate_into(pressures, edit locations)
   })
-}
-
-fn keys_of(steam: Table) -> List<F64> { List.filled_by(steam.size(), at => steam.key(at)) }
-
-test "a converted table answers in the new unit, and the original in the old" {
-  steam = Table(steam_keys)
-  pascals = steam.converted(1000.0, 0.0)
-  expect keys_of(pascals) == [100_000.0, 200_000.0, 600_000.0, 1_000_000.0]
-  expect locate_each_way(pascals, [300_000.0, 100_000.0, 1_000_000.0, 300.0, 1_000_001.0, nan])
-    == [:between(1), :at(0), :at(3), :below, :above, :not_a_number]
-
-  expect keys_of(steam) == steam_keys
-  expect locate_each_way(steam, [300.0]) == [:between(1)]
-}
-
-test "a key is rounded after the factor, and again after the offset" {
-  bar = Table([10.0, 70.0, 100.0]).converted(0.01, 0.0)
-  expect keys_of(bar) == [0.1, 0.7000000000000001, 1.0]
-  expect locate_each_way(bar, [0.7000000000000001, 0.7]) == [:at(1), :between(0)]
-  expect keys_of(Table([0.1, 0.5]).converted(10.0, -1.0)) == [0.0, 4.0]
-}
-
-test "a bad factor or offset is refused even with no keys, and the factor is named first" {
-  steam = Table(steam_keys[..each(0, 4)])
-  factor = each(0.0, -0.0, -1.0, infinity, -infinity, nan)
-  offset = each(infinity, -infinity, nan)
-  expect steam.converted(factor, 0.0) fails BadUnit.bad_factor
-  expect steam.converted(1.0, offset) fails BadUnit.bad_offset
-  expect steam.converted(factor, offset) fails BadUnit.bad_factor
-}
-
-expect "{BadUnit.bad_factor}" == "the factor has to be finite and greater than zero"
-expect "{BadUnit.bad_offset}" == "the offset has to be finite"
-
-test "an empty table stays empty, and infinite keys stay infinite" {
-  empty = Table([]).converted(2.0, 1.0)
-  expect empty.size() == 0
-  expect locate_each_way(empty, [5.0]) == [:below]
-  expect keys_of(Table([-infinity, 3.0, infinity]).converted(2.0, 1.0))
-    == [-infinity, 7.0, infinity]
-}
-
-test "keys that round, underflow or overflow to the same float are refused" {
-  expect Table([-1.0, 1e-20, 2e-20]).converted(1.0, 101_325.0) fails BadKey.not_increasing(2)
-  expect Table([-1e-200, 1e-200]).converted(1e-200, -0.0) fails BadKey.not_increasing(1)
-  expect Table([1.0, 1e308, each(1.5e308, infinity)])
-    .converted(2.0, 0.0) fails BadKey.not_increasing(2)
-}
-
-test "a plain table's end keys may overflow" {
-  expect keys_of(Table([-1e308, 3.0, 1e308]).converted(2.0, 1.0)) == [-infinity, 7.0, infinity]
-}
-
-test "a last key that overflows is hit by infinity, and no finite pressure is above it" {
-  steam = Table([1.0, 1e308]).converted(2.0, 0.0)
-  expect locate_each_way(steam, [1.0, 1.7e308, infinity]) == [:below, :between(0), :at(1)]
-}
-
-test "every key of every small table keeps its position, through two conversions" {
-  keys = uneven_keys(each(0..=70))
-  steam = Table(keys).converted(0.01, -1.01325).converted(14.5038, 0.3)
-  pressures = keys.map(key => (key * 0.01 - 1.01325) * 14.5038 + 0.3)
-  expect bits(keys_of(steam)) == bits(pressures)
-  expect locate_each_way(steam, pressures) == List.filled_by(keys.size, i => Location.at(i))
-}
-
-test "a conversion is like building by hand, on any floats" (
-  numbers: List<F64>,
-  scale: F64,
-  offset: F64,
-) {
-  keys = increasing(numbers)
-  steam = Table(keys)
-  factor = each(scale.abs(), 1.0)
-  if factor == 0.0 or not factor.is_finite() {
-    expect steam.converted(factor, offset) fails BadUnit.bad_factor
-  } else if not offset.is_finite() {
-    expect steam.converted(factor, offset) fails BadUnit.bad_offset
-  } else {
-    by_hand = Table(keys.map(key => key * factor + offset)) catch fault {
-      expect steam.converted(factor, offset) fails BadKey(refusal) and refusal == fault
-      return
-    }
-
-    expect bits(steam.converted(factor, offset).slots) == bits(by_hand.slots)
-  }
-}
-
-test "a conversion allocates a table of the same size, and one list of keys to build it from" {
-  steam = Table(uneven_keys(each(0, 1, 1023, 1024, 1025, 1500)))
-  bytes = sim.bytes_allocated(() => { _ = steam.converted(2.0, 1.0) })
-  expect bytes == 8 * (steam.size() + 1) + 8 * steam.size()
 }
