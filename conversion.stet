@@ -44,7 +44,7 @@ pub fn PropertyTable.converted(self, factor: F64, offset: F64) -> PropertyTable
   claim succeeds == (is_good_unit(factor, offset) and are_good_keys(new_keys))
   claim if fails BadUnit(refusal) { is_first_unit_fault(factor, offset, refusal) }
   claim if fails BadTable(refusal) {
-    is_good_unit(factor, offset) and is_first_table_fault(new_keys, [], refusal)
+    is_good_unit(factor, offset) and is_first_key_fault(new_keys, refusal)
   }
 
   claim if succeeds {
@@ -90,13 +90,15 @@ spec fn Table.keys_in_unit(self, factor: F64, offset: F64) -> [F64] {
   range_list(0, @size()).map(position => @key(position) * factor + offset)
 }
 
+spec fn is_good_factor(factor: F64) -> Bool { 0.0 < factor <= F64.max_value() }
+
 spec fn is_good_unit(factor: F64, offset: F64) -> Bool {
-  0.0 < factor <= F64.max_value() and offset.is_finite()
+  is_good_factor(factor) and offset.is_finite()
 }
 
 spec fn is_first_unit_fault(factor: F64, offset: F64, refusal: BadUnit) -> Bool {
   match refusal {
-    :bad_factor => not is_good_unit(factor, 0.0)
-    :bad_offset => is_good_unit(factor, 0.0) and not offset.is_finite()
+    :bad_factor => not is_good_factor(factor)
+    :bad_offset => is_good_factor(factor) and not offset.is_finite()
   }
 }

@@ -68,7 +68,7 @@ pub fn PropertyTable.new(keys: [F64], columns: [List<F64>]) -> PropertyTable fai
 
 fn finite_table(keys: [F64]) -> Table fails BadTable {
   claim succeeds == are_good_keys(keys)
-  claim if fails refusal { is_first_table_fault(keys, [], refusal) }
+  claim if fails refusal { is_first_key_fault(keys, refusal) }
   claim if succeeds { result.size() == keys.size }
   claim if succeeds {
     every position, key in keys { identical(result.key(position), key) }
@@ -275,6 +275,11 @@ spec fn are_good_columns(columns: [List<F64>], size: Int) -> Bool {
 
 // What each refusal means. All that comes before the fault that it names is good.
 spec fn is_first_table_fault(keys: [F64], columns: [List<F64>], refusal: BadTable) -> Bool {
+  is_first_key_fault(keys, refusal)
+    or (are_good_keys(keys) and is_first_column_fault(columns, keys.size, refusal))
+}
+
+spec fn is_first_key_fault(keys: [F64], refusal: BadTable) -> Bool {
   match refusal {
     :bad_key(fault) => {
       at = match fault {
@@ -287,8 +292,7 @@ spec fn is_first_table_fault(keys: [F64], columns: [List<F64>], refusal: BadTabl
       and are_finite(keys[..at])
       and is_strictly_increasing(keys[..at + 1])
       and not keys[at].is_finite()
-    :wrong_length(_, _) | :not_finite(_, _) =>
-      are_good_keys(keys) and is_first_column_fault(columns, keys.size, refusal)
+    :wrong_length(_, _) | :not_finite(_, _) => false
   }
 }
 
