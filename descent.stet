@@ -28,10 +28,11 @@ inline fn Table.locate_alone(self, pressure: F64) -> Location {
     // The pressure is between the keys where the search last turned right and last turned left.
     invariant @leads_to(pressure, slot)
 
-    // A lone search has no others to overlap with, so it fetches ahead. A slot's 16 descendants
-    // four levels down lie side by side, in about two cache lines.
-    @slots.prefetch(16 * slot)
-    @slots.prefetch(16 * slot + 8)
+    // A lone search has no others to overlap with, so it fetches ahead. It goes one level further
+    // than a batch does, to where the slot's descendants take two cache lines.
+    descendants = 2 * line_size * slot
+    @slots.prefetch(descendants)
+    @slots.prefetch(descendants + line_size)
     slot = @descend(slot, pressure)
   }
 
@@ -68,6 +69,38 @@ fn Table.locate_full_batch(self, pressures: [F64], edit locations: [Location]) {
   for i in 0..batch_width { locations[i] = @finish(lanes[i], pressures[i]) }
 }
 
+// Like `locate_full_batch`, for the pressures that don't fill a batch. There may be too few to keep
+// the memory busy in bursts, so each step fetches the line that its search will need three levels
+// further down.
+fn Table.locate_short_batch(self, pressures: [F64], edit locations: [Location]) {
+  require pressures.size < batch_width, locations.size == pressures.size
+  claim every i, pressure in pressures { @is_located(pressure, locations[i]) }
+
+  var lanes = [root; batch_width], level_end = 2 * root
+  while level_end < @slots.size {
+    invariant @size() == 0 or level_end <= 2 * @size()
+
+    // Each lane is where a lone search for its pressure would be at this level.
+    invariant @is_level_reached(pressures, lanes, level_end)
+
+    // Every lane is in the tree, which is what `descend_level` needs in place of its guards.
+    invariant every i in 0..pressures.size { root <= lanes[i] < level_end }
+
+    // With a constant for the flag, each call becomes a loop of its own. Given the condition
+    // itself, the code for processors without AVX2 would test it again for every lane.
+    if @is_worth_fetching(line_size * level_end) {
+      @descend_level(pressures, edit lanes, level_end, prefetches: true)
+    } else {
+      @descend_level(pressures, edit lanes, level_end, prefetches: false)
+    }
+
+    level_end *= 2
+  }
+
+  proof eytzinger.last_level_ends_at(@shape(), level_end)
+  for i, pressure in pressures { locations[i] = @finish(lanes[i], pressure) }
+}
+
 // Takes each search down from the level whose slots end before `level_end`. The clauses on the
 // lanes' ranges are what lets the compiler drop this loop's guards.
 inline fn Table.descend_level(
@@ -93,35 +126,6 @@ inline fn Table.descend_level(
     lanes[i] = @descend(lanes[i], pressures[i])
     if prefetches { @slots.prefetch(line_size * lanes[i]) }
   }
-}
-
-// The same, for the pressures that don't fill a batch. There may be too few to keep the memory busy
-// in bursts, so each step fetches the line that its search will need three levels further down.
-fn Table.locate_short_batch(self, pressures: [F64], edit locations: [Location]) {
-  require pressures.size < batch_width, locations.size == pressures.size
-  claim every i, pressure in pressures { @is_located(pressure, locations[i]) }
-
-  var lanes = [root; batch_width], level_end = 2 * root
-  while level_end < @slots.size {
-    invariant @size() == 0 or level_end <= 2 * @size()
-
-    // Each lane is where a lone search for its pressure would be at this level.
-    invariant @is_level_reached(pressures, lanes, level_end)
-
-    // Every lane is in the tree, which is what `descend_level` needs in place of its guards.
-    invariant every i in 0..pressures.size { root <= lanes[i] < level_end }
-
-    if @is_worth_fetching(line_size * level_end) {
-      @descend_level(pressures, edit lanes, level_end, prefetches: true)
-    } else {
-      @descend_level(pressures, edit lanes, level_end, prefetches: false)
-    }
-
-    level_end *= 2
-  }
-
-  proof eytzinger.last_level_ends_at(@shape(), level_end)
-  for i, pressure in pressures { locations[i] = @finish(lanes[i], pressure) }
 }
 
 // Whether the tree has a level that starts at this slot, below those that stay in the cache.
@@ -153,17 +157,19 @@ inline fn Table.finish(self, slot: Int, pressure: F64) -> Location {
   // The search went through the last key that it passed, so that's still in the cache.
   Passed { count, last_slot } = @shape().last_step(slot, leaf => @slots[leaf] <= pressure)
   is_hit = @slots[last_slot] == pressure
+
+  // Most pressures fall inside the table, and there the answer is picked without a branch. Ruling
+  // out `count == 0` first would make a hit in one place, but leave guards in `look_up_into`.
   if 0 < count < @size() {
     return if is_hit { :at(count - 1) } else { :between(count - 1) }
   }
 
-  if count != @size() {
-    under_every_key(pressure)
-  } else if is_hit {
-    :at(count - 1)
-  } else {
-    :above
+  // Otherwise the search passed every key, or none.
+  if count == @size() {
+    return if is_hit { :at(count - 1) } else { :above }
   }
+
+  under_every_key(pressure)
 }
 
 inline fn under_every_key(pressure: F64) -> Location {
