@@ -69,8 +69,8 @@ pub fn PropertyTable.converted(self, factor: F64, offset: F64) -> PropertyTable
   prove identical(keys, new_keys)
   search = finite_table(keys)
   var rows = copy @rows
-  for position, key in keys { rows.chunk(position, @width)[0] = key }
-  PropertyTable { search, width: @width, rows }
+  for position, key in keys { rows.chunk(position, @row_size)[key_index] = key }
+  PropertyTable { search, row_size: @row_size, rows }
 }
 
 fn Table.converted_keys(self, factor: F64, offset: F64) -> List<F64> fails BadUnit {

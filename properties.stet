@@ -2,22 +2,27 @@
 
 part of steamsearch
 
-// How many pressures ahead a batch fetches its rows, so that their waits for memory overlap.
-const rows_ahead = 16
-
 // Keys, and columns that have a value for each key. It takes 16 bytes for each key, and 8 for each
 // value.
 pub type PropertyTable {
   search: Table,
-  width: Size,
+  row_size: Size,  // In floats, counting the key.
 
-  // Each key and then its values, in sorted order. So all that's needed between two keys lies side
-  // by side, where the search's own copies of those keys are far apart.
+  // A row for each key, in sorted order. So all that's needed between two keys lies side by side,
+  // where the search's own copies of those keys are far apart.
   rows: List<F64>,
-} where width >= 1 and rows.size == search.size() * width
+} where row_size >= 1 and rows.size == search.size() * row_size
   claim every position in 0..@search.size() {
-    identical(@rows[position * @width], @search.key(position))
+    identical(@rows[position * @row_size], @search.key(position))
   }
+
+// A row's layout: its key comes first, and then its value in each column.
+const key_index = 0
+const first_value_index = key_index + 1
+
+inline fn value_index(column: Size) -> Int { first_value_index + column }
+
+inline fn row_size_for(column_count: Size) -> Int { first_value_index + column_count }
 
 // A location for each pressure, and the listed columns' values for each in turn. With n columns
 // listed, pressure i's values start at `values[i * n]`.
@@ -63,7 +68,7 @@ pub fn PropertyTable.new(keys: [F64], columns: [List<F64>]) -> PropertyTable fai
 
   search = finite_table(keys)
   check_columns(columns, keys.size)
-  PropertyTable { search, width: columns.size + 1, rows: interleave(keys, columns) }
+  PropertyTable { search, row_size: row_size_for(columns.size), rows: interleave(keys, columns) }
 }
 
 fn finite_table(keys: [F64]) -> Table fails BadTable {
@@ -105,50 +110,53 @@ fn interleave(keys: [F64], columns: [List<F64>]) -> List<F64> {
   claim result.size == keys.size * (columns.size + 1)
   claim are_rows_copied(keys, columns, result, keys.size)
 
-  var rows = blank_rows(keys.size, columns.size + 1)
+  row_size = row_size_for(columns.size)
+  var rows = zeros(keys.size, row_size)
   for position, key in keys {
     // Writing a row leaves the earlier ones as they were.
     invariant are_rows_copied(keys, columns, rows, position)
 
-    edit row = rows.chunk(position, columns.size + 1)
-    row[0] = key
-    for column, values in columns { row[1 + column] = values[position] }
+    edit row = rows.chunk(position, row_size)
+    row[key_index] = key
+    for column, values in columns { row[value_index(column)] = values[position] }
   }
 
   rows
 }
 
-fn blank_rows(count: Size, width: Size) -> List<F64> {
-  claim result.size == count * width
+// Returns `count` chunks of zeros, as one list.
+fn zeros(count: Size, chunk_size: Size) -> List<F64> {
+  claim result.size == count * chunk_size
 
-  // No list is ever cut short. A size that overflows runs out of memory, as far smaller ones do.
-  List.filled(count.saturating_mul(width), 0.0)
+  // A plain product would panic if it overflowed. This one then asks for more memory than any
+  // machine has, so the call runs out of memory, and never returns a list that's too short.
+  List.filled(count.saturating_mul(chunk_size), 0.0)
 }
 
 // The number of keys.
 pub fn PropertyTable.size(self) -> Size { @search.size() }
 
 // The number of columns, which are numbered from 0.
-pub fn PropertyTable.column_count(self) -> Size { @width - 1 }
+pub fn PropertyTable.column_count(self) -> Size { @row_size - first_value_index }
 
 // Returns the key at a position.
 pub fn PropertyTable.key(self, position: Size) -> F64 {
   require position < @size()
 
-  @row(position)[0]
+  @row(position)[key_index]
 }
 
 // Returns the value that a column stores at a position.
 pub fn PropertyTable.value(self, column: Size, position: Size) -> F64 {
   require column < @column_count(), position < @size()
 
-  @row(position)[1 + column]
+  @row(position)[value_index(column)]
 }
 
 inline fn PropertyTable.row(self, position: Size) -> [F64] {
   require position < @size()
 
-  @rows.chunk(position, @width)
+  @rows.chunk(position, @row_size)
 }
 
 // Locates one pressure, and sets `values[j]` to the value of `columns[j]` there. Out of range, or
@@ -182,10 +190,11 @@ pub fn PropertyTable.look_up_all(self, pressures: [F64], columns: [Size]) -> Rea
   }
 
   var locations = List.filled(pressures.size, Location.below)
-  var values = blank_rows(pressures.size, columns.size)
+  var values = zeros(pressures.size, columns.size)
   if pressures.size < parallel_size {
     @look_up_into(pressures, columns, edit locations, edit values)
   } else {
+    // Each part writes to two lists, so this can't use `parallel_chunks`, as `locate_all` does.
     parallel.each_index(pressures.size.ceil_div(part_size), part => {
       @look_up_into(
         pressures.chunk_up_to(part, part_size),
@@ -198,6 +207,9 @@ pub fn PropertyTable.look_up_all(self, pressures: [F64], columns: [Size]) -> Rea
 
   Readings { locations, values }
 }
+
+// How many pressures ahead a batch fetches its rows, so that their waits for memory overlap.
+const rows_ahead = 16
 
 // Sets `locations[i]` to where `pressures[i]` falls, and `values[i * columns.size + j]` to the
 // value of `columns[j]` there, so that a caller can reuse its buffers. It stays on the caller's
@@ -225,12 +237,13 @@ pub fn PropertyTable.look_up_into(
 // Fetches just the listed columns, since a wide table's rows take many cache lines.
 inline fn PropertyTable.prefetch_rows(self, location: Location, columns: [Size]) {
   if location is :at(position) | :between(position) {
-    start = position * @width
-    @rows.prefetch(start)
-    @rows.prefetch(start + @width)
+    low = position * @row_size
+    high = low + @row_size
+    @rows.prefetch(low + key_index)
+    @rows.prefetch(high + key_index)
     for column in columns {
-      @rows.prefetch(start + 1 + column)
-      @rows.prefetch(start + @width + 1 + column)
+      @rows.prefetch(low + value_index(column))
+      @rows.prefetch(high + value_index(column))
     }
   }
 }
@@ -251,13 +264,15 @@ inline fn PropertyTable.fill_values(
   match location {
     :at(position) => {
       row = @row(position)
-      for j, column in columns { values[j] = row[1 + column] }
+      for j, column in columns { values[j] = row[value_index(column)] }
     }
     :between(position) => {
       low = @row(position)
       high = @row(position + 1)
-      share = share_of(low[0], high[0], pressure)
-      for j, column in columns { values[j] = blend(low[1 + column], high[1 + column], share) }
+      share = share_of(low[key_index], high[key_index], pressure)
+      for j, column in columns {
+        values[j] = blend(low[value_index(column)], high[value_index(column)], share)
+      }
     }
     :below | :above | :not_a_number => values.fill(F64.nan())
   }
@@ -354,11 +369,12 @@ spec fn PropertyTable.are_readings(
     }
 }
 
+// Whether the first `count` rows are filled in. It spells out their layout, to check the code's.
 spec fn are_rows_copied(keys: [F64], columns: [List<F64>], rows: [F64], count: Int) -> Bool {
-  width = columns.size + 1
-  count <= keys.size and rows.size == keys.size * width and every position in 0..count {
-    identical(rows[position * width], keys[position]) and every column, values in columns {
-      position < values.size and identical(rows[position * width + 1 + column], values[position])
+  row_size = columns.size + 1
+  count <= keys.size and rows.size == keys.size * row_size and every position in 0..count {
+    identical(rows[position * row_size], keys[position]) and every column, values in columns {
+      position < values.size and identical(rows[position * row_size + 1 + column], values[position])
     }
   }
 }
