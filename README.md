@@ -118,7 +118,7 @@ One benchmark plays a simulator's run. It builds a table of ten million keys, an
 
 The other times ten million random lookups in a made-up table of each size that you give it:
 
-    stet build bench/main.stet -o tmp/bench && tmp/bench 1000 10000000
+    stet build bench/plain.stet -o tmp/plain && tmp/plain 1000 10000000
 
 | Keys | `Table(keys)` | `locate_all` | `locate` | Binary search |
 |-:|-:|-:|-:|-:|
@@ -177,8 +177,8 @@ Only tested:
 - How close a value is to the straight line. interpolation.tests holds it to the allowed error by exact arithmetic, on generated floats and on the closest and hugest keys and values.
 - That `locate_all` and `look_up_all` allocate their lists and nothing for each pressure. The test counts every byte that a call asks for, on both sides of 4,096 pressures. It doesn't start real threads, so it leaves out their memory.
 - The memory that each kind of table and each conversion takes, and that the calls do panic when they're misused.
-- The speed. test/full_size.sh fails if `locate_all` takes ten seconds over ten million lookups in ten million keys, and test/simulator.sh fails unless its large calls are 1.5 times as fast as `locate` on one core. test/properties.sh gives `look_up_all` and `look_up_into` the same ten seconds, for four columns, before and after a conversion, and the conversion too. Nothing fails on a smaller slowdown, such as a lost prefetch.
-- The optimized code, on several threads. test/full_size.sh compares its answers with binary search, test/simulator.sh checks each of the simulator's hundred million, test/properties.sh checks each value on one core and on four, and test/optimized.sh gives it the tests' odd floats and small tables, and checks that a conversion still rounds twice.
+- The speed. test/plain.sh fails if `locate_all` takes ten seconds over ten million lookups in ten million keys, and test/simulator.sh fails unless its large calls are 1.5 times as fast as `locate` on one core. test/properties.sh gives `look_up_all` and `look_up_into` the same ten seconds, for four columns, before and after a conversion, and the conversion too. Nothing fails on a smaller slowdown, such as a lost prefetch.
+- The optimized code, on several threads. test/plain.sh compares its answers with binary search, test/simulator.sh checks each of the simulator's hundred million, test/properties.sh checks each value on one core and on four, and test/optimized.sh gives it the tests' odd floats and small tables, and checks that a conversion still rounds twice.
 - Several callers searching and converting one table at once, in test/callers.stet.
 - The wording of a refusal's message.
 

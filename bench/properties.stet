@@ -3,6 +3,7 @@
 // unless all three ways give the same bits.
 import random
 import steamsearch { Location, PropertyTable, Readings, Table }
+import ./timing { timed }
 
 const table_size = 10_000_000
 const lookups = 10_000_000
@@ -11,13 +12,6 @@ const columns: List<Size> = [0, 1, 2, 3]
 data WrongAnswer { entry: Size }
 data WrongKey { position: Size }
 data Disagreement {}
-
-fn timed<T: Owned, E>(label: Str, work: fn() -> T fails E) -> T fails E {
-  start = Clock.monotonic()
-  value = work()
-  Console.print("{label.pad_end(18)}{"{(Clock.monotonic() - start).ms()}".pad_start(6)} ms")
-  value
-}
 
 // Each pressure is halfway from its entry to the next.
 fn check(entries: [Size], readings: Readings) {

@@ -4,6 +4,8 @@
 // It calls `locate_all`, or with the argument `locate_into` that instead.
 import random
 import steamsearch { Location, Table }
+import ./made_up { made_up_keys }
+import ./timing { add_time, report }
 
 const table_size = 10_000_000
 const steps = 1000
@@ -18,15 +20,6 @@ data WrongAnswer { pressure: F64 }
 
 BadArguments is Shown {
   fn text(self) -> Text { "the only argument is locate_all or locate_into" }
-}
-
-// Neighbouring gaps differ by up to a thousand times.
-fn made_up_keys(edit rng: random.Rng) -> List<F64> {
-  var key = 0.0
-  List.filled_by(table_size, _ => {
-    key += 1000.0.pow(rng.float())
-    key
-  })
 }
 
 // Picks where a pressure near an entry falls. One in 50 is out of range, and one in 16 a hit.
@@ -74,21 +67,10 @@ fn small_calls(edit rng: random.Rng) -> List<(Size, Size)> {
   calls
 }
 
-fn add_time<T: Owned, E>(edit total: Duration, work: fn() -> T fails E) -> T fails E {
-  start = Clock.monotonic()
-  value = work()
-  total += Clock.monotonic() - start
-  value
-}
-
 fn check(pressures: [F64], locations: [Location], expected: [Location]) {
   for i, pressure in pressures {
     if locations[i] != expected[i] { fail WrongAnswer { pressure } }
   }
-}
-
-fn report(label: Str, time: Duration) {
-  Console.print("{label.pad_end(14)}{"{time.ms()}".pad_start(6)} ms")
 }
 
 fn main() {
@@ -99,7 +81,7 @@ fn main() {
   }
 
   var rng = random.new(1), building = 0s, large = 0s, small = 0s, single = 0s
-  keys = made_up_keys(edit rng)
+  keys = made_up_keys(table_size, edit rng)
   steam = add_time(edit building, () => Table(keys))
 
   var entries = List<Size>.filled_by(step_size, _ => rng.below(table_size - 1))

@@ -1,7 +1,10 @@
-// Times ten million lookups in made-up tables, and fails unless every answer is the same as an
-// ordinary binary search's. Its arguments are the tables' sizes, with ten million as the default.
+// Times ten million lookups in made-up plain tables, and fails unless every answer is the same as
+// an ordinary binary search's. Its arguments are the tables' sizes, with ten million as the
+// default.
 import random
 import steamsearch { Location, Table }
+import ./made_up { made_up_keys }
+import ./timing { timed }
 
 const default_size = 10_000_000
 const lookups = 10_000_000
@@ -11,17 +14,6 @@ data Disagreement { pressure: F64 }
 
 BadSize is Shown {
   fn text(self) -> Text { "each argument has to be a number of keys, from 1 up" }
-}
-
-// The gaps between keys vary by a factor of about a thousand.
-fn made_up_keys(size: Size, edit rng: random.Rng) -> List<F64> {
-  var keys = List<F64>(), key = 0.0
-  for _ in 0..size {
-    key += (7.0 * rng.float()).exp()
-    keys.push(key)
-  }
-
-  keys
 }
 
 // One pressure in 16 is an exact hit, and about one in 50 is out of range.
@@ -39,13 +31,6 @@ fn binary_search(keys: [F64], pressure: F64) -> Location {
   if next == 0 { :below } else { :between(next - 1) }
 }
 
-fn timed<T: Owned, E>(label: Str, work: fn() -> T fails E) -> T fails E {
-  start = Clock.monotonic()
-  value = work()
-  Console.print("  {label.pad_end(14)}{"{(Clock.monotonic() - start).ms()}".pad_start(6)} ms")
-  value
-}
-
 fn compare(size: Size) {
   var rng = random.new(1)
   keys = made_up_keys(size, edit rng)
@@ -61,7 +46,7 @@ fn compare(size: Size) {
     if batched[i] != plain[i] or single[i] != plain[i] { fail Disagreement { pressure } }
   }
 
-  Console.print("  all answers agree")
+  Console.print("all answers agree")
 }
 
 fn main() {
