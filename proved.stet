@@ -1,5 +1,9 @@
-// The rules of NOTES.md from a caller's side: from the keys that go in to the answers that come
-// out. These claims share no helper with the package, not even `key` or `size`. The file has no
+// The rules that a caller relies on: from the keys that go in to the answers that come out. This
+// file has a plain table's, and proved_properties.stet a property table's. Each `pub` function
+// makes the calls that a user would, and its claims are the rules. The files in proofs/ only hold
+// the lemmas behind them, which you needn't read to know what's promised.
+//
+// These claims share no helper with the package, not even `key` or `size`. The file has no
 // `pub module` line, so the package's users can't import it.
 //
 // The package's `must not panic` takes each public `require` for granted. Here, `never panics`
@@ -7,9 +11,9 @@
 import ./interpolation
 import ./steamsearch { BadKey, BadTable, BadUnit, Location, PropertyTable, Readings, Table }
 
-part proved_properties
+part proved_properties, proofs/proved
 
-pub fn ask_singly(keys: [F64], pressure: F64) -> Location fails BadKey {
+pub fn locate_singly(keys: [F64], pressure: F64) -> Location fails BadKey {
   claim never panics
   claim terminates
   claim succeeds == is_in_order(keys)
@@ -36,7 +40,7 @@ pub fn ask_singly(keys: [F64], pressure: F64) -> Location fails BadKey {
   location
 }
 
-pub fn ask_together(keys: [F64], pressures: [F64]) -> List<Location> fails BadKey {
+pub fn locate_together(keys: [F64], pressures: [F64]) -> List<Location> fails BadKey {
   claim never panics
   claim terminates
   claim succeeds == is_in_order(keys)
@@ -47,7 +51,7 @@ pub fn ask_together(keys: [F64], pressures: [F64]) -> List<Location> fails BadKe
   locations
 }
 
-pub fn ask_into(keys: [F64], pressures: [F64], edit locations: [Location]) fails BadKey {
+pub fn locate_into_buffer(keys: [F64], pressures: [F64], edit locations: [Location]) fails BadKey {
   require locations.size == pressures.size
   claim never panics
   claim terminates
@@ -59,7 +63,7 @@ pub fn ask_into(keys: [F64], pressures: [F64], edit locations: [Location]) fails
 }
 
 // Converts a table, and then asks the original in the old unit and the new table in the new one.
-pub fn ask_in_both_units(
+pub fn locate_in_both_units(
   keys: [F64],
   factor: F64,
   offset: F64,
@@ -139,51 +143,4 @@ spec fn fits(keys: [F64], pressure: F64, location: Location) -> Bool {
     :above => keys.size > 0 and pressure > keys[keys.size - 1]
     :not_a_number => pressure.is_nan()
   }
-}
-
-proof fn only_answer(keys: [F64], pressure: F64, location: Location) {
-  require is_in_order(keys), fits(keys, pressure, location)
-  claim location == binary_search(keys, pressure)
-}
-
-proof fn only_answers(keys: [F64], pressures: [F64], locations: [Location]) {
-  require is_in_order(keys), locations.size == pressures.size
-  require every i, pressure in pressures { fits(keys, pressure, locations[i]) }
-  claim are_searched(keys, pressures, locations)
-
-  prove every i, pressure in pressures { locations[i] == binary_search(keys, pressure) } by {
-    only_answer(keys, pressure, locations[i])
-  }
-}
-
-proof fn keeps_hit(
-  keys: [F64],
-  factor: F64,
-  offset: F64,
-  pressure: F64,
-  location: Location,
-  new_location: Location,
-) {
-  spec new_keys = keys.map(key => key * factor + offset)
-
-  require fits(keys, pressure, location)
-  require is_in_order(new_keys), fits(new_keys, pressure * factor + offset, new_location)
-
-  claim if location is :at(_) { new_location == location }
-
-  if location is :at(position) {
-    // Equal floats convert to equal floats, even if one is 0.0 and the other is -0.0.
-    prove new_keys[position] == pressure * factor + offset
-    only_answer(new_keys, pressure * factor + offset, location)
-    only_answer(new_keys, pressure * factor + offset, new_location)
-  }
-}
-
-proof fn neighbors_give_order(keys: [F64]) {
-  decreases keys.size
-  claim is_in_order(keys)
-    == ((every key in keys { not key.is_nan() })
-      and every i in 1..keys.size { keys[i - 1] < keys[i] })
-
-  if keys.size > 0 { neighbors_give_order(keys[..keys.size - 1]) }
 }

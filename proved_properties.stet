@@ -1,8 +1,9 @@
-// The same for property tables: from the keys and columns that go in to the values that come out.
+// The rules that a property table's caller relies on: from the keys and columns that go in to the
+// values that come out. proved.stet says how to read them.
 
 part of proved
 
-pub fn read_singly(
+pub fn look_up_singly(
   keys: [F64],
   stored: [List<F64>],
   pressure: F64,
@@ -22,7 +23,7 @@ pub fn read_singly(
   location
 }
 
-pub fn read_together(
+pub fn look_up_together(
   keys: [F64],
   stored: [List<F64>],
   pressures: [F64],
@@ -42,7 +43,7 @@ pub fn read_together(
   readings
 }
 
-pub fn read_into(
+pub fn look_up_into_buffers(
   keys: [F64],
   stored: [List<F64>],
   pressures: [F64],
@@ -63,7 +64,7 @@ pub fn read_into(
 }
 
 // One value of a batch is the same in both kinds of batch, and when it's asked for alone.
-pub fn read_three_ways(
+pub fn look_up_three_ways(
   keys: [F64],
   stored: [List<F64>],
   pressures: [F64],
@@ -92,7 +93,7 @@ pub fn read_three_ways(
 }
 
 // From one key to the next, with both included, a column's values only move the way that it does.
-pub fn read_in_order(
+pub fn look_up_in_order(
   keys: [F64],
   stored: [List<F64>],
   column: Size,
@@ -123,7 +124,7 @@ pub fn read_in_order(
 }
 
 // Converts a table, and then asks the original in the old unit and the new table in the new one.
-pub fn read_in_both_units(
+pub fn look_up_in_both_units(
   keys: [F64],
   stored: [List<F64>],
   factor: F64,
